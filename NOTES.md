@@ -1,0 +1,23 @@
+# Notes
+
+## Open questions
+- **What if a measured stone is farther away than the charge for a miss?** The spec has no cap, so it
+  is charged as measured. Enter a stone that's off the target as `miss`.
+- **Should one unresolved measurement hold back the whole ranking?** It does. That team's place could
+  move every other, and calling the stone a miss, or assuming that it's dropped, would be a guess.
+- **What if the two possible positions are equally far from the pin?** That happens when the pin is in
+  line with the fixed points. If both cover the pin the measurement is reported, as the spec says.
+
+## Rules that must always hold
+1. A stone is charged its center's distance from the pin, and a miss the official's fixed distance.
+2. A triangulated stone is put at the one position that covers the pin. If neither or both do, the
+   measurement is reported and nothing is guessed.
+3. A team loses exactly as many results as the table says, and none that counts is worse than one that
+   was dropped.
+4. The team with the smaller mean ranks ahead, even if the two print alike. True ties share a rank.
+5. No stone is lost or counted twice, and no ranking is printed from input that has a mistake in it.
+
+## Other rules
+- A stone whose edge is exactly on the pin covers it.
+- If the two readings allow just one position, on the line through the fixed points, it's used as long
+  as it covers the pin.
