@@ -1,0 +1,14 @@
+// Values that several modules' tests use.
+import ./rules { DropRow, Rules }
+import ./triangulation { FixedPoints, Point }
+
+pub const sample_rules = Rules {
+  radius: 14.2,
+  miss: 199.6,
+  points: FixedPoints { a: Point { x: 0, y: 61 }, b: Point { x: 61, y: 0 } },
+  drop_table: [
+    DropRow { fewest: 1, most: 2, drops: 0 },
+    DropRow { fewest: 3, most: 11, drops: 1 },
+    DropRow { fewest: 12, most: none, drops: 2 },
+  ],
+}
