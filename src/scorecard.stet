@@ -24,22 +24,20 @@ pub fn drop_worst(stones: [Stone], drops: Size) -> Scorecard? {
   Scorecard { counted: best_first[..cut], dropped: best_first[cut..] }
 }
 
-// The fraction total / count, in a Distance's last place. Each triangulated stone was rounded up by
-// less than one of those, so the true total is at most `slack` below `total`.
-pub data Mean { total: i128, count: Size, slack: Size } where total >= 0 and count > 0
+// The fraction total / count, in a Distance's last place.
+pub data Mean { total: i128, count: Size } where total >= 0 and count > 0
 
 pub fn Scorecard.mean(self) -> Mean {
   claim result.total == @counted.sum(stone => stone.distance.units)
   claim result.count == @counted.size
-  claim result.slack == @counted.count(stone => stone.measurement is :triangulated(_))
 
   var total: i128 = 0
   for stone in @counted { total += stone.distance.units }
-  slack = @counted.count(stone => stone.measurement is :triangulated(_))
-  Mean { total, count: @counted.size, slack }
+  Mean { total, count: @counted.size }
 }
 
-// Allowing for the slack keeps the rounding of irrational distances from breaking a true tie.
+// A triangulated distance is usually irrational, and was rounded up by less than a Distance's last
+// place. So a mean has to be smaller by a whole one of those, or rounding could break a true tie.
 pub fn Mean.beats(self, other: Mean) -> Bool {
-  @total * other.count < (other.total - other.slack) * @count
+  (@total + @count) * other.count <= other.total * @count
 }
