@@ -1,0 +1,92 @@
+// Puts teams in order of their means.
+import ./scorecard { Mean, Scorecard }
+
+pub type Team { pub readonly name: Text, pub readonly card: Scorecard, pub readonly mean: Mean }
+  claim @mean.total == @card.counted.sum(stone => stone.distance.units)
+  claim @mean.count == @card.counted.size
+
+pub fn Team.new(name: Str, take card: Scorecard) -> Team {
+  mean = card.mean()
+  Team { name, card, mean }
+}
+
+pub data Standing { rank: Int, team: Team }
+
+// Tied teams share a rank, as in 1, 2, 2, 4, and stay in the order given.
+pub fn rank(teams: [Team]) -> List<Standing> {
+  claim is_permutation(result.map(standing => standing.team), teams)
+  claim every i in 1..result.size { result[i - 1].rank <= result[i].rank }
+  claim every standing in result { standing.rank == 1 + count_ahead(teams, standing.team.mean) }
+
+  claim every a in result {
+    every b in result {
+      if is_clearly_smaller(a.team.mean, b.team.mean) { a.rank < b.rank }
+    }
+  }
+
+  // Nobody is put behind a team whose mean is the same or worse.
+  claim every a in result {
+    every b in result {
+      if a.rank < b.rank { is_smaller(a.team.mean, b.team.mean) }
+    }
+  }
+
+  prove every a in teams {
+    every b in teams { ranks_follow_means(teams, a.mean, b.mean) }
+  } by {
+    count_ahead_follows_means(teams, a, b)
+  }
+
+  teams
+    .map(team => Standing { rank: rank_among(teams, team.mean), team })
+    .sorted_by(standing => standing.rank)
+}
+
+fn rank_among(teams: [Team], mean: Mean) -> Int {
+  claim result == 1 + count_ahead(teams, mean)
+
+  1 + teams.count(other => other.mean.beats(mean))
+}
+
+spec fn is_smaller(a: Mean, b: Mean) -> Bool { a.total * b.count < b.total * a.count }
+
+// a + 1 <= b, where 1 is a Distance's last place.
+spec fn is_clearly_smaller(a: Mean, b: Mean) -> Bool {
+  a.total * b.count + a.count * b.count <= b.total * a.count
+}
+
+spec fn count_ahead(teams: [Team], mean: Mean) -> Int {
+  teams.count(other => is_clearly_smaller(other.mean, mean))
+}
+
+spec fn ranks_follow_means(teams: [Team], a: Mean, b: Mean) -> Bool {
+  (not is_clearly_smaller(a, b) or count_ahead(teams, a) < count_ahead(teams, b))
+    and (is_smaller(a, b) or count_ahead(teams, b) <= count_ahead(teams, a))
+}
+
+proof fn count_ahead_follows_means(teams: [Team], a: Team, b: Team) {
+  require teams.has(a)
+  claim ranks_follow_means(teams, a.mean, b.mean)
+
+  if not is_smaller(a.mean, b.mean) { no_fewer_ahead(teams, b.mean, a.mean) }
+  if is_clearly_smaller(a.mean, b.mean) { no_fewer_ahead(teams, a.mean, b.mean) }
+}
+
+// Whoever is ahead of the better mean is ahead of the worse one too.
+proof fn no_fewer_ahead(teams: [Team], better: Mean, worse: Mean) {
+  require not is_smaller(worse, better)
+  claim count_ahead(teams, better) <= count_ahead(teams, worse)
+  claim if is_clearly_smaller(better, worse) and teams.any(team => team.mean == better) {
+    count_ahead(teams, better) < count_ahead(teams, worse)
+  }
+
+  if teams.last() is some(last) {
+    no_fewer_ahead(teams[..teams.size - 1], better, worse)
+    stays_ahead(last.mean, better, worse)
+  }
+}
+
+proof fn stays_ahead(leader: Mean, better: Mean, worse: Mean) {
+  require not is_smaller(worse, better)
+  claim if is_clearly_smaller(leader, better) { is_clearly_smaller(leader, worse) }
+}

@@ -1,0 +1,23 @@
+import ./lengths { Distance }
+import ./scorecard { Stone, drop_worst }
+
+fn team(name: Str, distances: [Distance]) -> Team {
+  stones = distances.map(distance => Stone { line: 0, label: "", measurement: :miss, distance })
+  Team(name, drop_worst(stones, 0) else panic("there's a stone"))
+}
+
+fn order(teams: [Team]) -> Text {
+  rank(teams).map(standing => "{standing.rank} {standing.team.name}").join(", ")
+}
+
+test "teams that would print alike still rank by their means" {
+  teams = [team("A", [20.034]), team("B", [20, 20, 20.1]), team("C", [20.03])]
+  expect order(teams) == "1 C, 2 B, 3 A"
+}
+
+test "tied teams share a rank, and the next is skipped" {
+  teams = [team("D", [40]), team("C", [10, 30]), team("B", [20]), team("A", [5])]
+  expect order(teams) == "1 A, 2 C, 2 B, 4 D"
+}
+
+expect order([]) == ""
