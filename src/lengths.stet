@@ -1,4 +1,5 @@
 // Lengths, all in whichever unit the official measures in.
+import ./problems { Mistake }
 
 pub type Number = Decimal(6)
 
@@ -17,3 +18,21 @@ pub fn as_distance(length: Length) -> Distance {
 
 expect as_distance(14.2) == 14.2
 expect as_distance(0.000001) == 0.000001
+
+pub fn read_coordinate(text: Str) -> Coordinate {
+  number = Number.read(text) else fail not_a_number(text, "-1000000")
+  Coordinate.of(number) else fail not_a_number(text, "-1000000")
+}
+
+pub fn read_length(text: Str) -> Length {
+  number = Number.read(text) else fail not_a_number(text, "0")
+  Length.of(number) else fail not_a_number(text, "0")
+}
+
+fn not_a_number(text: Str, lowest: Str) -> Mistake {
+  Mistake { message: "'{text}' isn't a number from {lowest} to 1000000 with at most 6 decimals" }
+}
+
+expect read_coordinate("-61.5") == -61.5
+expect read_length("1000000") == 1_000_000
+expect read_length(each("", "-1", "1,5", "0.0000001", "1000000.1", "NaN")) fails Mistake { .. }

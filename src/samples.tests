@@ -12,3 +12,13 @@ pub const sample_rules = Rules {
     DropRow { fewest: 12, most: none, drops: 2 },
   ],
 }
+
+pub const sample_rules_text = """
+  radius 14.2
+  miss 199.6
+  point a 0 61
+  point b 61 0
+  drop 0 of 1-2
+  drop 1 of 3-11
+  drop 2 of 12+
+  """

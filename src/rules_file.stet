@@ -1,0 +1,95 @@
+// Reads the rules file, which has one setting on each line. README.md describes it.
+import ./lengths { Length, read_coordinate, read_length }
+import ./problems { Mistake, Problem, Problems }
+import ./rules { DropRow, Rules }
+import ./triangulation { FixedPoints, Point }
+
+// The settings that have been read so far.
+type Draft {
+  radius: Length? = none,
+  miss: Length? = none,
+  a: Point? = none,
+  b: Point? = none,
+  drop_table: List<DropRow> = [],
+}
+
+pub fn parse(text: Str) -> Rules {
+  var draft = Draft {}, problems = List<Problem>()
+  for index, line in text.trim_prefix("\u{feff}").lines() {
+    (setting, _comment) = line.cut('#')
+    draft.add(setting.lower_ascii().words().list()) catch mistake {
+      problems.push(Problem { line: index + 1, message: mistake.message })
+    }
+  }
+
+  if not problems.is_empty() { fail Problems { all: problems } }
+  draft.finish()
+}
+
+fn Draft.add(edit self, words: [Str]) {
+  match words {
+    [] => {}
+    ["radius", length] => set_once(edit @radius, "radius", read_radius(length))
+    ["miss", length] => set_once(edit @miss, "miss", read_length(length))
+    ["point", "a", x, y] => set_once(edit @a, "point a", read_point(x, y))
+    ["point", "b", x, y] => set_once(edit @b, "point b", read_point(x, y))
+    ["drop", drops, "of", thrown] => @add_row(read_drop_row(drops, thrown))
+    else => fail Mistake {
+      message: "expected 'radius R', 'miss D', 'point a X Y', 'point b X Y' or 'drop N of THROWN'",
+    }
+  }
+}
+
+fn set_once<T>(edit setting: T?, name: Str, take value: T) {
+  if setting is not none { fail Mistake { message: "'{name}' is given twice" } }
+  setting = value
+}
+
+fn Draft.add_row(edit self, row: DropRow) {
+  if @drop_table.first_where(earlier => earlier.overlaps(row)) is some(earlier) {
+    thrown = max(earlier.fewest, row.fewest)
+    fail Mistake { message: "an earlier line already says what to drop of {thrown} thrown" }
+  }
+
+  @drop_table.push(row)
+}
+
+fn read_radius(text: Str) -> Length {
+  radius = read_length(text)
+  if radius == 0 { fail Mistake { message: "the radius can't be 0" } }
+  radius
+}
+
+fn read_point(x: Str, y: Str) -> Point { Point { x: read_coordinate(x), y: read_coordinate(y) } }
+
+// `thrown` is written as 8, 3-11 or 12+.
+fn read_drop_row(drops_text: Str, thrown: Str) -> DropRow {
+  drops = read_count(drops_text)
+  if thrown.strip_suffix("+") is some(fewest) {
+    return DropRow { fewest: read_count(fewest), most: none, drops }
+  }
+
+  (first, last) = thrown.cut('-')
+  fewest = read_count(first)
+  most = read_count(last else first)
+  if most < fewest { fail Mistake { message: "the range {thrown} runs backward" } }
+  DropRow { fewest, most, drops }
+}
+
+fn read_count(text: Str) -> Size {
+  if text.parse_digits(10) is some(number) and Size.of(number) is some(count) { return count }
+  fail Mistake { message: "'{text}' isn't a number of stones" }
+}
+
+fn Draft.finish(self) -> Rules {
+  radius = @radius else fail whole_file("there's no 'radius' line")
+  miss = @miss else fail whole_file("there's no 'miss' line")
+  a = @a else fail whole_file("there's no 'point a' line")
+  b = @b else fail whole_file("there's no 'point b' line")
+  if a == b { fail whole_file("points a and b are in the same place") }
+  if @drop_table.is_empty() { fail whole_file("there's no 'drop' line") }
+
+  Rules { radius, miss, points: FixedPoints { a, b }, drop_table: @drop_table }
+}
+
+fn whole_file(message: Str) -> Problems { Problems { all: [Problem { line: none, message }] } }

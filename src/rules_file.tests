@@ -1,0 +1,49 @@
+import ./samples { sample_rules, sample_rules_text }
+
+fn problems_in(text: Str) -> List<Text> {
+  _ = parse(text) catch problems { return problems.describe("f") }
+  []
+}
+
+fn problems_with(old_text: Str, new_text: Str) -> List<Text> {
+  problems_in(sample_rules_text.replace(old_text, new_text))
+}
+
+test "every setting is read" { expect parse(sample_rules_text) == sample_rules }
+
+test "comments, blank lines, capitals and a Windows editor's marks are accepted" {
+  text = "\u{feff}# cm\n\n{sample_rules_text.upper_ascii()}  # the rest".replace("\n", "\r\n")
+  expect parse(text) == sample_rules
+}
+
+test "a row may be for just one number" {
+  rules = parse(sample_rules_text.replace("12+", "14"))
+  expect rules.drop_table[2] == DropRow { fewest: 14, most: 14, drops: 2 }
+}
+
+test "no setting has a default" {
+  name = each("radius", "miss", "point a", "point b", "drop")
+  expect problems_with(name, "#") == ["f: there's no '{name}' line"]
+}
+
+test "settings that contradict each other are refused" {
+  expect problems_with("miss", "radius") == ["f:2: 'radius' is given twice"]
+  expect problems_with("61 0", "0 61.0") == ["f: points a and b are in the same place"]
+  expect problems_with("12+", "11+")
+    == ["f:7: an earlier line already says what to drop of 11 thrown"]
+}
+
+test "every bad line is reported" {
+  expect problems_in("radius 0\nmiss -1\ndrop x of 3\ndrop 1 of 9-3\ndiameter 28") == [
+    "f:1: the radius can't be 0",
+    "f:2: '-1' isn't a number from 0 to 1000000 with at most 6 decimals",
+    "f:3: 'x' isn't a number of stones",
+    "f:4: the range 9-3 runs backward",
+    "f:5: expected 'radius R', 'miss D', 'point a X Y', 'point b X Y' or 'drop N of THROWN'",
+  ]
+}
+
+test "a damaged file is read or refused, with no panic" (position: u16, insertion: Text) {
+  at = Int(position) % sample_rules_text.size
+  _ = problems_in("{sample_rules_text[..at]}{insertion}{sample_rules_text[at + 1..]}")
+}
