@@ -14,3 +14,5 @@ pub fn Problem.describe(self, file: Str) -> Text {
 pub fn Problems.describe(self, file: Str) -> List<Text> {
   @all.map(problem => problem.describe(file))
 }
+
+pub fn whole_file(message: Str) -> Problems { Problems { all: [Problem { line: none, message }] } }

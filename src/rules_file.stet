@@ -1,6 +1,6 @@
 // Reads the rules file, which has one setting on each line. README.md describes it.
 import ./lengths { Length, read_coordinate, read_length }
-import ./problems { Mistake, Problem, Problems }
+import ./problems { Mistake, Problem, Problems, whole_file }
 import ./rules { DropRow, Rules }
 import ./triangulation { FixedPoints, Point }
 
@@ -91,5 +91,3 @@ fn Draft.finish(self) -> Rules {
 
   Rules { radius, miss, points: FixedPoints { a, b }, drop_table: @drop_table }
 }
-
-fn whole_file(message: Str) -> Problems { Problems { all: [Problem { line: none, message }] } }

@@ -1,0 +1,116 @@
+// Reads the stones file, a CSV with one row for each stone thrown. README.md describes it.
+import csv
+import unicode
+import ./lengths { Distance, read_length }
+import ./problems { Mistake, Problem, Problems, whole_file }
+import ./rules { Measurement, Rules }
+import ./scorecard { Stone }
+import ./triangulation { Readings, Unresolved }
+
+// A team's name as it was first written, and its stones in the file's order.
+pub data Entry { name: Text, stones: List<Stone> }
+
+// One row's cells, without the spaces around them.
+type Row { line: Size, team: Str, stone: Str, pin: Str, a: Str, b: Str }
+
+// The rows that have been read so far. Names are looked up by `key`.
+type Sheet { entries: Map<Text, Entry> = Map(), lines: Map<(Text, Text), Size> = Map() }
+
+const columns = ["team", "stone", "pin", "a", "b"]
+
+// Returns the teams in the order in which they first appear.
+pub fn parse(text: Str, rules: Rules) -> List<Entry> {
+  var sheet = Sheet {}, problems = List<Problem>()
+  for_each_row(text, row => {
+    sheet.add(row, rules) catch mistake {
+      problems.push(Problem { line: row.line, message: mistake.message })
+    }
+  }) catch csv.ParseError(e) {
+    problems.push(Problem { line: e.line, message: "{e.kind.message()}" })
+  }
+
+  if not problems.is_empty() { fail Problems { all: problems } }
+  if sheet.entries.is_empty() { fail whole_file("there are no stones") }
+  sheet.entries.values()
+}
+
+fn for_each_row(text: Str, handle: fn(Row)) {
+  var reader = csv.named_reader(text, ',')
+  reader.rename_columns(name => key(name))
+  if not columns.all(column => reader.names.has(column)) {
+    fail whole_file("the first row has to name the columns {columns.join(",")}")
+  }
+
+  while reader.next() {
+    if reader.row.all(text_in_cell => unicode.trim(text_in_cell).is_empty()) { continue }
+    handle(Row {
+      line: reader.line,
+      team: cell(reader, "team"),
+      stone: cell(reader, "stone"),
+      pin: cell(reader, "pin"),
+      a: cell(reader, "a"),
+      b: cell(reader, "b"),
+    })
+  }
+}
+
+fn cell(reader: csv.Reader, column: Str) -> Str {
+  from reader
+
+  unicode.trim(reader.get(column) else panic("the header has every column"))
+}
+
+// Ignores case and spacing, so that a slip in typing doesn't split a team in two.
+fn key(name: Str) -> Text {
+  unicode.name_key(name.replace("\u{a0}", " ").words().list().join(" "))
+}
+
+fn Sheet.add(edit self, row: Row, rules: Rules) {
+  if row.team.is_empty() or row.stone.is_empty() {
+    fail Mistake { message: "a row needs both a team and a name for the stone" }
+  }
+
+  first_line = @lines.get_or_insert((key(row.team), key(row.stone)), row.line)
+  if first_line != row.line {
+    fail Mistake { message: "{row.team}, {row.stone}: this stone is already on line {first_line}" }
+  }
+
+  stone = row.measure(rules) catch mistake {
+    fail Mistake { message: "{row.team}, {row.stone}: {mistake.message}" }
+  }
+
+  @entries.get_or_insert(key(row.team), Entry { name: row.team, stones: [] }).stones.push(stone)
+}
+
+fn Row.measure(self, rules: Rules) -> Stone {
+  measurement = @measurement()
+  distance = rules.distance(measurement) catch unresolved {
+    fail Mistake { message: "can't triangulate a = {@a}, b = {@b}: {explain(unresolved)}" }
+  }
+
+  Stone { line: @line, label: @stone, measurement, distance }
+}
+
+fn Row.measurement(self) -> Measurement {
+  match (@pin.is_empty(), @a.is_empty(), @b.is_empty()) {
+    (false, true, true) => if key(@pin) == "miss" { :miss } else { :to_edge(read_length(@pin)) }
+    (true, false, false) => :triangulated(Readings { a: read_length(@a), b: read_length(@b) })
+    else => fail Mistake { message: "fill in either pin (a reading or 'miss'), or both a and b" }
+  }
+}
+
+fn explain(unresolved: Unresolved) -> Text {
+  match unresolved {
+    :no_position => "no position fits both readings"
+    :none_covers(nearest) =>
+      "neither position covers the pin (the nearer center is {rough(nearest)} from it)"
+    :both_cover(first, second) =>
+      "both positions cover the pin (centers {rough(first)} and {rough(second)} from it)"
+  }
+}
+
+// Rounds up, so that a center just beyond the radius doesn't seem to be on it.
+fn rough(distance: Distance) -> Text {
+  rounded = distance.round(4, :ceiling) else panic("a Distance has room to round up")
+  rounded.text().without_trailing_zeros()
+}

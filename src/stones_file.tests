@@ -1,0 +1,68 @@
+import ./samples { sample_rules }
+import ./triangulation { FixedPoints, Point }
+
+const header = "team,stone,pin,a,b\n"
+
+fn summary(text: Str) -> List<Text> {
+  parse(text, sample_rules)
+    .map(entry => "{entry.name}: {entry.stones.map(stone => rough(stone.distance)).join(" ")}")
+}
+
+fn problems_in(text: Str, rules: Rules = sample_rules) -> List<Text> {
+  _ = parse(text, rules) catch problems { return problems.describe("f") }
+  []
+}
+
+test "each kind of stone is measured, and given to its team" {
+  expect summary("{header}Sweden,1,20.1,,\nItaly,1,MISS,,\nSweden,2,,46.8,46.8\n")
+    == ["Sweden: 34.3 0", "Italy: 199.6"]
+}
+
+test "case and spacing don't split a team" {
+  expect summary("{header}Team Åre,1,1,,\n team  åre ,2,2,,\nTEAM\u{a0}ÅRE,3,3,,\n")
+    == ["Team Åre: 15.2 16.2 17.2"]
+}
+
+test "a spreadsheet's export is accepted, with its columns in any order" {
+  text = "\u{feff}Stone,Note, Team ,B,A,Pin\r\n1,late,\"Lee, J\",,, 5 \r\n,,,,,\r\n"
+  expect summary(text) == ["Lee, J: 19.2"]
+}
+
+test "a stone has to be measured in exactly one way" {
+  cells = each(",,", "5,50,50", "5,50,", "miss,,50", ",50,", ",,50")
+  expect problems_in("{header}A,1,{cells}")
+    == ["f:2: A, 1: fill in either pin (a reading or 'miss'), or both a and b"]
+}
+
+test "every bad row is reported" {
+  rows = "A,1,-5,,\nA,2,,70,70\nA,3,,1,1\na,2,5,,\n,4,5,,\nA,5,5,5,,\n"
+  expect problems_in("{header}{rows}") == [
+    "f:2: A, 1: '-5' isn't a number from 0 to 1000000 with at most 6 decimals",
+    "f:3: A, 2: can't triangulate a = 70, b = 70: "
+      + "neither position covers the pin (the nearer center is 29.1793 from it)",
+    "f:4: A, 3: can't triangulate a = 1, b = 1: no position fits both readings",
+    "f:5: a, 2: this stone is already on line 3",
+    "f:6: a row needs both a team and a name for the stone",
+    "f:7: a row has a different number of cells than the header",
+  ]
+}
+
+test "a stone that could cover the pin from either position is reported" {
+  points = FixedPoints { a: Point { x: -35, y: -1 }, b: Point { x: 35, y: -1 } }
+  expect problems_in("{header}A,1,,22.8,22.8", Rules { ..sample_rules, points }) == [
+    "f:2: A, 1: can't triangulate a = 22.8, b = 22.8: "
+      + "both positions cover the pin (centers 11 and 13 from it)",
+  ]
+}
+
+test "a file with no header or no stones is refused" {
+  expect problems_in(each("", "A,1,5,,"))
+    == ["f: the first row has to name the columns team,stone,pin,a,b"]
+  expect problems_in(header) == ["f: there are no stones"]
+}
+
+test "a damaged file is read or refused, with no panic" (position: u16, insertion: Text) {
+  text = "{header}\"A\",1,20.1,,\nB,1,miss,,\nA,2,,46.8,46.8\n"
+  at = Int(position) % text.size
+  _ = problems_in("{text[..at]}{insertion}{text[at + 1..]}")
+}
