@@ -1,0 +1,45 @@
+// Applies the drop table to each team, and ranks them.
+import ./problems { Mistake, Problem, Problems }
+import ./ranking { Standing, Team }
+import ./rules { Rules }
+import ./scorecard { drop_worst }
+import ./stones_file { Entry }
+
+pub fn standings(entries: [Entry], rules: Rules) -> List<Standing> {
+  claim if succeeds { result.size == entries.size }
+
+  var teams = List<Team>(), problems = List<Problem>()
+  for at, entry in entries {
+    invariant teams.size + problems.size == at
+
+    team = score(entry, rules) catch mistake {
+      problems.push(Problem { line: none, message: mistake.message })
+      continue
+    }
+
+    teams.push(team)
+  }
+
+  if not problems.is_empty() { fail Problems { all: problems } }
+  ranking.rank(teams)
+}
+
+fn score(entry: Entry, rules: Rules) -> Team {
+  claim succeeds == (rules.drops_for(entry.stones.size) is some(n) and n < entry.stones.size)
+  claim if succeeds {
+    result.name == entry.name
+      and result.card.dropped.size == rules.drops_for(entry.stones.size)
+      and is_permutation(result.card.counted + result.card.dropped, entry.stones)
+  }
+
+  thrown = entry.stones.size
+  drops = rules.drops_for(thrown) else fail Mistake {
+    message: "{entry.name} threw {thrown}, and the drop table has no row for that number",
+  }
+
+  card = drop_worst(entry.stones, drops) else fail Mistake {
+    message: "{entry.name} threw {thrown}, and dropping {drops} leaves no stone to count",
+  }
+
+  Team(entry.name, card)
+}

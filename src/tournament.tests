@@ -1,0 +1,25 @@
+import ./rules { DropRow }
+import ./samples { sample_rules }
+import ./scorecard { Stone }
+
+fn misses(name: Str, thrown: Size) -> Entry {
+  stones =
+    List.filled_by(thrown, line => Stone { line, label: "", measurement: :miss, distance: 199.6 })
+  Entry { name, stones }
+}
+
+test "each team's drops follow from its own number of stones" {
+  result = standings([misses("A", 2), misses("B", 11), misses("C", 12)], sample_rules)
+  expect result.map(standing => standing.team.card.dropped.size) == [0, 1, 2]
+  expect result.all(standing => standing.rank == 1)
+}
+
+test "every team that the table can't score is reported" {
+  rules = Rules { ..sample_rules, drop_table: [DropRow { fewest: 1, most: 4, drops: 1 }] }
+  expect standings([misses("A", 1), misses("B", 2), misses("C", 5)], rules) fails Problems {
+    all: [
+      Problem { line: none, message: "A threw 1, and dropping 1 leaves no stone to count" },
+      Problem { line: none, message: "C threw 5, and the drop table has no row for that number" },
+    ],
+  }
+}
