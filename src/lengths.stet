@@ -10,6 +10,7 @@ pub type Length = Coordinate where it >= 0
 // From the pin to a stone's center. It has twice a Length's places, for triangulated stones.
 pub type Distance = Decimal(12) where 0 <= it <= 4_000_000
 
+pub const distance_places = 12
 pub const distance_units_per_length_unit = 1_000_000
 
 pub fn as_distance(length: Length) -> Distance {

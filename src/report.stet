@@ -1,0 +1,83 @@
+// Writes the ranking, and then each team's stones. This is the only place that rounds a result.
+import printf
+import unicode
+import ./lengths { Distance, Length, distance_places }
+import ./ranking { Standing }
+import ./rules { Measurement }
+import ./scorecard { Mean, Stone }
+
+pub type Places = Int where 0 <= it <= 10
+
+pub fn render(standings: [Standing], places: Places) -> Text {
+  var text = ranking_table(standings, places)
+  for standing in standings {
+    text.add("\n{printf.replace_control_chars(standing.team.name)}\n")
+    text.add(stones_table(standing, places))
+  }
+
+  text
+}
+
+fn ranking_table(standings: [Standing], places: Places) -> Text {
+  var rows: List<List<Text>> = [["Rank", "Team", "Mean", "Counted"]]
+  for at, standing in standings {
+    card = standing.team.card
+    rows.push([
+      "{standing.rank}",
+      standing.team.name,
+      mean_text(standing.team.mean, places),
+      "{card.counted.size} of {card.counted.size + card.dropped.size}",
+      remark(standings, at, places),
+    ])
+  }
+
+  unicode.format_table(rows, [:right, :left, :right, :right])
+}
+
+// Explains a rank that the printed means don't.
+fn remark(standings: [Standing], at: Size, places: Places) -> Text {
+  this = standings[at]
+  if [at - 1, at + 1].any(beside => standings.get(beside)?.rank == this.rank) { return "tied" }
+
+  above = standings.get(at - 1) else return ""
+  looks_level = mean_text(above.team.mean, places) == mean_text(this.team.mean, places)
+  if looks_level { "behind {above.team.name} before rounding" } else { "" }
+}
+
+// Lists the stones in the input's order, to be checked against the official's sheet.
+fn stones_table(standing: Standing, places: Places) -> Text {
+  card = standing.team.card
+  rows = card.counted.map(stone => (stone.line, stone_row(stone, "counted", places)))
+    + card.dropped.map(stone => (stone.line, stone_row(stone, "DROPPED", places)))
+  in_order = rows.sorted_by(((line, _)) => line).map(((_, row)) => row)
+  unicode.format_table(in_order, [:left, :right])
+}
+
+fn stone_row(stone: Stone, status: Str, places: Places) -> List<Text> {
+  ["  {stone.label}", distance_text(stone.distance, places), status, describe(stone.measurement)]
+}
+
+fn describe(measurement: Measurement) -> Text {
+  match measurement {
+    :to_edge(edge) => "edge {length_text(edge)}"
+    :triangulated(readings) =>
+      "triangulated from {length_text(readings.a)} and {length_text(readings.b)}"
+    :miss => "miss"
+  }
+}
+
+fn length_text(length: Length) -> Text { length.text().without_trailing_zeros() }
+
+fn distance_text(distance: Distance, places: Places) -> Text {
+  mean_text(Mean { total: distance.units, count: 1 }, places)
+}
+
+// Rounds once, with halves going up.
+fn mean_text(mean: Mean, places: Places) -> Text {
+  divisor = i128(mean.count) * Int(10).pow(distance_places - places)
+  rounded = Int(mean.total.div_round(divisor, :half_up) else never)
+  if places == 0 { return "{rounded}" }
+
+  one = Int(10).pow(places)
+  "{rounded / one}.{(rounded % one).zero_pad(places)}"
+}

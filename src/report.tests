@@ -1,0 +1,43 @@
+import ./samples { sample_rules }
+import ./stones_file
+import ./tournament
+
+fn report_of(rows: Str, places: Places = 2) -> Text {
+  entries = stones_file.parse("team,stone,pin,a,b\n{rows}", sample_rules)
+  render(tournament.standings(entries, sample_rules), places)
+}
+
+test "a team's stones are listed in the input's order, with those that counted" {
+  expect report_of("Italy,G1,20.1,,\nItaly,G2,miss,,\nItaly,G3,,46.8,46.8") == """
+    Rank  Team    Mean  Counted
+       1  Italy  17.15   2 of 3
+
+    Italy
+      G1   34.30  counted  edge 20.1
+      G2  199.60  DROPPED  miss
+      G3    0.00  counted  triangulated from 46.8 and 46.8
+
+    """
+}
+
+test "a true tie is told apart from means that only print alike" {
+  rows = "A,1,10.001,,\nB,1,10,,\nC,1,10,,\nD,1,11,,"
+  expect report_of(rows).lines()[1..5] == [
+    "   1  B     24.20   1 of 1  tied",
+    "   1  C     24.20   1 of 1  tied",
+    "   3  A     24.20   1 of 1  behind C before rounding",
+    "   4  D     25.20   1 of 1",
+  ]
+  expect report_of(rows, 3).lines()[3] == "   3  A     24.201   1 of 1"
+}
+
+test "a mean is rounded once, with halves going up" {
+  expect mean_text(Mean { total: 2_010_000_000_000, count: 2 }, 2) == "1.01"
+  expect mean_text(Mean { total: 2_009_999_999_999, count: 2 }, 2) == "1.00"
+  expect mean_text(Mean { total: 9_500_000_000_000, count: 1 }, 0) == "10"
+  expect mean_text(Mean { total: 2_000_000_000_000, count: 3 }, 10) == "0.6666666667"
+}
+
+test "a name can't send the terminal a command" {
+  expect not report_of("A\u{1b}[2J,\u{1b}[2J,1,,").contains("\u{1b}")
+}
