@@ -1,48 +1,59 @@
-// program [FILE]
+// draw-shot RULES STONES
 //
-// Reads the named file, or standard input if there's none, passes the bytes to the passthrough
-// module, and writes the result to standard output.
+// Reads the official's two files, and prints either the ranking or what's wrong with them.
 import cli
 import io
-import system
-import ./passthrough
+import printf
+import ./problems { Problems }
+import ./report { Places }
+import ./rules_file
+import ./stones_file
+import ./tournament
 
-// Reads a file, and writes the result.
-data Options { file: cli.File? }
-
-Options is cli.Cli { file as "FILE" }
-
-// The ways that a run can fail. Each one holds the message for the user.
-type Failure = read_failed(Text) | write_failed(Text)
-
-// This keeps the whole input in memory. If it may be large, use the reader's `each_line` instead.
-fn read_input(file: cli.File?) -> List<u8> {
-  reader = if file is some(named) { io.reader(named.path()) } else { io.stdin() }
-  reader.read_all()
+// Ranks curling teams by their mean distance from the pin, less each team's worst stones.
+data Options {
+  rules: cli.File,     // the radius, fixed points, charge for a miss and drop table
+  stones: cli.File,    // a CSV with the columns team,stone,pin,a,b
+  places: Places = 2,  // decimal places to print, which never affect the ranking
 }
 
-// If you add commands that change saved data, have them all save through one function, and check
-// your rules about that data there (`stet doc PROVE-MORE.change`).
-fn run(options: Options) {
-  input = read_input(options.file) catch e { fail Failure.read_failed("{e}") }
-  output = passthrough.process(input)
-  io.with_stdout(printer => printer(output)) catch e {
-    fail Failure.write_failed("the output is incomplete: {e.text()}")
-  }
+Options is cli.Cli { rules as "RULES", stones as "STONES", places as "--places N" }
+
+// The input was read, but can't be ranked.
+data Refusal { messages: List<Text> }
+
+fn refusal(file: cli.File, problems: Problems) -> Refusal {
+  Refusal { messages: problems.describe(file.text()) }
 }
 
-// Prints the message on standard error, with any control characters escaped, and returns the code.
-fn report_error(exit_code: u8, message: Str) -> u8 {
-  io.report(exit_code, "program: {system.unquoted_line(message)}")
+fn ranking_text(options: Options) -> Text {
+  rules_text = io.read_text(options.rules.path())
+  stones_text = io.read_text(options.stones.path())
+  rules = rules_file.parse(rules_text) catch e { fail refusal(options.rules, e) }
+  entries = stones_file.parse(stones_text, rules) catch e { fail refusal(options.stones, e) }
+  standings = tournament.standings(entries, rules) catch e { fail refusal(options.rules, e) }
+  report.render(standings, options.places)
+}
+
+fn report_refusal(refused: Refusal) -> u8 {
+  for message in refused.messages { io.print_error(printf.replace_control_chars(message)) }
+  io.print_error(
+    "draw-shot: no ranking, because of {refused.messages.size.with_noun("problem", "problems")}"
+  )
+  1
 }
 
 fn main() -> u8 {
-  options = cli.read<Options>("program") catch e { return cli.report(e) }
-  run(options) catch failure {
-    return match failure {
-      :read_failed(message) => report_error(2, message)
-      :write_failed(message) => report_error(3, message)
+  options = cli.read<Options>("draw-shot") catch e { return cli.report(e) }
+  text = ranking_text(options) catch e {
+    return match e {
+      Refusal(refused) => report_refusal(refused)
+      io.Error(reason) => io.report(2, "draw-shot: {reason}")
     }
+  }
+
+  io.with_stdout(add => add(text)) catch e {
+    return io.report(3, "draw-shot: the output is incomplete: {e}")
   }
 
   0

@@ -1,80 +1,70 @@
-// These tests run the real main on a simulated machine. Add your spec's examples here.
-import tasks
-import server/scenarios { CommandResult, check_concurrent, run_command, start_command }
+// These tests run the real main on a simulated machine.
+import server/scenarios { CommandResult, run_command, write_file }
+import ./samples { sample_rules_text }
 
-// Runs a test's commands on a machine that starts with these files.
-fn with_tool(scene: fn()) {
-  scenarios.run(main, autostart: false, files: [("in", "a\nb\n")], scene)
-}
-
-// Commands that may run at the same time on the same files. List every command that writes, and one
-// that reads. The test pauses one command at each of its file operations in turn, and runs the
-// other meanwhile. If two runs never share a file, delete this table and its test.
-table Concurrent | arguments: Str {
-  read           | "in"
-}
-
-test "two commands at once act as if one ran after the other" (
-  first: Concurrent,
-  second: Concurrent,
-) with scenarios {
-  // `busy` lists the messages with which a command refuses to run beside another on purpose.
-  with_tool(() => check_concurrent(first.arguments, second.arguments, busy: ["it's busy"]))
-}
-
-// A test like this one suits a command that writes files. It tries a kill, a power loss and a
-// failing disk at each of the command's file operations, and then runs the command again. `reads`
-// are commands that print the state. Without them, it compares the files.
-//
-//   test "whatever fails, the state is the old one or the new one" with scenarios {
-//     with_tool(() => check_all_or_nothing("append in c", reads: ["show c"]))
-//   }
-
-// The generated input uses only a few words, so that the same word often appears more than once.
-table Word | text: Str {
-  a        | "a"
-  b        | "b"
-  blank    | ""
-}
-
-// Replace this with a model of your spec: work out the answer in a slow and obvious way, and
-// compare the whole output.
-test "matches a simple model" (words: List<Word>, ends_with_newline: Bool) with scenarios {
-  var input = words.map(word => word.text).join("\n")
-  if ends_with_newline { input += "\n" }
-  expected = input  // Compute this from `words`, as the spec describes.
-  with_tool(() => {
-    expect run_command("", input: input) == CommandResult { stdout: expected }
+fn with_stones(rows: Str, scene: fn()) {
+  scenarios.run(main, autostart: false, () => {
+    write_file("rules", sample_rules_text)
+    write_file("stones", "team,stone,pin,a,b\n{rows}")
+    scene()
   })
 }
 
-// Changes one byte of a valid input, or truncates the input there. A loop that stops making
-// progress runs into the limits and fails this test.
-test "damaged input doesn't hang the program" (position: u16, new_byte: u8?) {
-  var input = copy "a\nb\n".bytes  // Use an input that has every part of your format in it.
-  index = Int(position) % input.size
-  if new_byte is some(byte) { input[index] = byte } else { input.truncate(index) }
-  _ = tasks.isolated(
-    limits: tasks.Limits { cpu: :total(1s), memory: 1 << 28 },
-    () => passthrough.process(input).size,
-  )
+fn refused_with(stderr: Str) -> CommandResult { CommandResult { exit_code: 1, stderr } }
+
+test "a tournament is ranked" with scenarios {
+  with_stones("Italy,G1,miss,,\nSweden,G1,,45,50\n", () => {
+    expect run_command("rules stones --places 3") == CommandResult {
+      stdout: """
+        Rank  Team       Mean  Counted
+           1  Sweden    3.690   1 of 1
+           2  Italy   199.600   1 of 1
+
+        Sweden
+          G1  3.690  counted  triangulated from 45 and 50
+
+        Italy
+          G1  199.600  counted  miss
+
+        """,
+    }
+  })
 }
 
-// Write one line for each case. Keep long output in a file:
-// `const expected: [u8] = embed "../test/a.out"`.
-test "the spec's examples, and each exit code" with scenarios {
-  with_tool(() => {
-    expect run_command("in") == CommandResult { stdout: "a\nb\n" }
-    expect run_command("x")
-      == CommandResult { exit_code: 2, stderr: "program: \"x\": no such file or folder\n" }
+test "one unresolved stone holds back the ranking, even if it might be dropped" with scenarios {
+  with_stones("A,1,5,,\nA,2,5,,\nA,3,,1,1\nB,1,5,,\n", () => {
+    expect run_command("rules stones") == refused_with("""
+      stones:4: A, 3: can't triangulate a = 1, b = 1: no position fits both readings
+      draw-shot: no ranking, because of 1 problem
+
+      """)
+  })
+}
+
+test "a problem with the rules is reported against that file" with scenarios {
+  with_stones("A,1,5,,\n", () => {
+    ending = "\ndraw-shot: no ranking, because of 1 problem\n"
+    write_file("rules", sample_rules_text.replace("1-2", "2"))
+    expect run_command("rules stones")
+      == refused_with("rules: A threw 1, and the drop table has no row for that number{ending}")
+
+    write_file("rules", "")
+    expect run_command("rules stones") == refused_with("rules: there's no 'radius' line{ending}")
+  })
+}
+
+test "a missing file or a wrong option exits with 2" with scenarios {
+  with_stones("", () => {
+    expect run_command("rules x")
+      == CommandResult { exit_code: 2, stderr: "draw-shot: \"x\": no such file or folder\n" }
+    expect run_command("rules stones --places 11").exit_code == 2
     expect run_command("--help").stdout.contains("usage")
   })
 }
 
-// To choose another code, print with `io.write_stdout`.
 test "a reader that goes away ends the tool with 141" with scenarios {
-  with_tool(() => {
-    process = start_command("in")
+  with_stones("A,1,5,,\n", () => {
+    process = scenarios.start_command("rules stones")
     process.close_output()
     expect process.wait_for_exit(1m) == 141
   })
