@@ -21,3 +21,12 @@
 - A stone whose edge is exactly on the pin covers it.
 - If the two readings allow just one position, on the line through the fixed points, it's used as long
   as it covers the pin.
+- A team's or a stone's name is the same whatever its case or spacing. A team is printed as it was first
+  written.
+- Among equally bad stones, the later ones in the file are dropped.
+- Tied teams are listed in the order in which they first appear.
+- It's a problem, and there's no ranking, if the drop table has no row for a team's number of stones or
+  would drop them all, if the radius is 0, if the fixed points coincide, or if there are no stones.
+- Printed numbers are rounded with halves going up.
+- Problems come in stages: those in the rules file, then the stones file, then the drop table's fit. A
+  row that isn't valid CSV ends the search of the stones file.
