@@ -69,7 +69,6 @@ proof fn count_ahead_follows_means(teams: [Team], a: Team, b: Team) {
   claim ranks_follow_means(teams, a.mean, b.mean)
 
   if not is_smaller(a.mean, b.mean) { no_fewer_ahead(teams, b.mean, a.mean) }
-  if is_clearly_smaller(a.mean, b.mean) { no_fewer_ahead(teams, a.mean, b.mean) }
 }
 
 // Whoever is ahead of the better mean is ahead of the worse one too.
@@ -80,13 +79,5 @@ proof fn no_fewer_ahead(teams: [Team], better: Mean, worse: Mean) {
     count_ahead(teams, better) < count_ahead(teams, worse)
   }
 
-  if teams.last() is some(last) {
-    no_fewer_ahead(teams[..teams.size - 1], better, worse)
-    stays_ahead(last.mean, better, worse)
-  }
-}
-
-proof fn stays_ahead(leader: Mean, better: Mean, worse: Mean) {
-  require not is_smaller(worse, better)
-  claim if is_clearly_smaller(leader, better) { is_clearly_smaller(leader, worse) }
+  if teams.last() is some(last) { no_fewer_ahead(teams[..teams.size - 1], better, worse) }
 }
