@@ -7,10 +7,18 @@ import ./stones_file { Entry }
 
 pub fn standings(entries: [Entry], rules: Rules) -> List<Standing> {
   claim if succeeds { result.size == entries.size }
+  claim if succeeds {
+    every entry in entries {
+      any standing in result { is_scored(standing.team, entry, rules) }
+    }
+  }
 
   var teams = List<Team>(), problems = List<Problem>()
   for at, entry in entries {
     invariant teams.size + problems.size == at
+    invariant if problems.is_empty() {
+      every i in 0..at { is_scored(teams[i], entries[i], rules) }
+    }
 
     team = score(entry, rules) catch mistake {
       problems.push(Problem { line: none, message: mistake.message })
@@ -24,13 +32,16 @@ pub fn standings(entries: [Entry], rules: Rules) -> List<Standing> {
   ranking.rank(teams)
 }
 
+// The team has all of the entry's stones, and has lost as many as the table says.
+spec fn is_scored(team: Team, entry: Entry, rules: Rules) -> Bool {
+  team.name == entry.name
+    and team.card.dropped.size == rules.drops_for(entry.stones.size)
+    and is_permutation(team.card.counted + team.card.dropped, entry.stones)
+}
+
 fn score(entry: Entry, rules: Rules) -> Team {
   claim succeeds == (rules.drops_for(entry.stones.size) is some(n) and n < entry.stones.size)
-  claim if succeeds {
-    result.name == entry.name
-      and result.card.dropped.size == rules.drops_for(entry.stones.size)
-      and is_permutation(result.card.counted + result.card.dropped, entry.stones)
-  }
+  claim if succeeds { is_scored(result, entry, rules) }
 
   thrown = entry.stones.size
   drops = rules.drops_for(thrown) else fail Mistake {
