@@ -12,24 +12,28 @@ pub fn Team.new(name: Str, take card: Scorecard) -> Team {
 
 pub data Standing { rank: Int, team: Team }
 
+// The best team comes first, and a team's rank is one more than the number that beat it.
+pub spec fn is_ranking(standings: [Standing]) -> Bool {
+  teams = standings.map(standing => standing.team)
+  (every i in 1..standings.size { standings[i - 1].rank <= standings[i].rank })
+    and (every standing in standings {
+      standing.rank == 1 + count_ahead(teams, standing.team.mean)
+    })
+    and every a in standings {
+      every b in standings { are_fairly_ranked(a, b) }
+    }
+}
+
+// A better mean ranks ahead, and nobody is put behind a team whose mean is the same or worse.
+spec fn are_fairly_ranked(a: Standing, b: Standing) -> Bool {
+  (if is_clearly_smaller(a.team.mean, b.team.mean) { a.rank < b.rank })
+    and (if a.rank < b.rank { is_smaller(a.team.mean, b.team.mean) })
+}
+
 // Tied teams share a rank, as in 1, 2, 2, 4, and stay in the order given.
 pub fn rank(teams: [Team]) -> List<Standing> {
   claim is_permutation(result.map(standing => standing.team), teams)
-  claim every i in 1..result.size { result[i - 1].rank <= result[i].rank }
-  claim every standing in result { standing.rank == 1 + count_ahead(teams, standing.team.mean) }
-
-  claim every a in result {
-    every b in result {
-      if is_clearly_smaller(a.team.mean, b.team.mean) { a.rank < b.rank }
-    }
-  }
-
-  // Nobody is put behind a team whose mean is the same or worse.
-  claim every a in result {
-    every b in result {
-      if a.rank < b.rank { is_smaller(a.team.mean, b.team.mean) }
-    }
-  }
+  claim is_ranking(result)
 
   prove every a in teams {
     every b in teams { ranks_follow_means(teams, a.mean, b.mean) }

@@ -1,12 +1,25 @@
 // Applies the drop table to each team, and ranks them.
 import ./problems { Mistake, Problem, Problems }
-import ./ranking { Standing, Team }
+import ./ranking { Standing, Team, is_ranking }
 import ./rules { Rules }
 import ./scorecard { drop_worst }
 import ./stones_file { Entry }
 
 pub fn standings(entries: [Entry], rules: Rules) -> List<Standing> {
-  claim if succeeds { result.size == entries.size }
+  claim succeeds == entries.all(entry => can_be_scored(entry, rules))
+  claim if succeeds { is_ranking(result) }
+
+  // Each team is there once, with its own stones.
+  claim if succeeds {
+    is_permutation(result.map(standing => standing.team.name), entries.map(entry => entry.name))
+  }
+
+  claim if succeeds {
+    every standing in result {
+      any entry in entries { is_scored(standing.team, entry, rules) }
+    }
+  }
+
   claim if succeeds {
     every entry in entries {
       any standing in result { is_scored(standing.team, entry, rules) }
@@ -16,6 +29,7 @@ pub fn standings(entries: [Entry], rules: Rules) -> List<Standing> {
   var teams = List<Team>(), problems = List<Problem>()
   for at, entry in entries {
     invariant teams.size + problems.size == at
+    invariant problems.is_empty() == entries[..at].all(done => can_be_scored(done, rules))
     invariant if problems.is_empty() {
       every i in 0..at { is_scored(teams[i], entries[i], rules) }
     }
@@ -29,7 +43,18 @@ pub fn standings(entries: [Entry], rules: Rules) -> List<Standing> {
   }
 
   if not problems.is_empty() { fail Problems { all: problems } }
-  ranking.rank(teams)
+
+  ranked = ranking.rank(teams)
+  prove teams.map(team => team.name) == entries.map(entry => entry.name)
+  proof permutation_map(ranked.map(standing => standing.team), teams, team => team.name)
+  prove ranked.map(standing => standing.team).map(team => team.name)
+    == ranked.map(standing => standing.team.name)
+  ranked
+}
+
+// The table has a row for the entry, which leaves it a stone to count.
+spec fn can_be_scored(entry: Entry, rules: Rules) -> Bool {
+  rules.drops_for(entry.stones.size) is some(drops) and drops < entry.stones.size
 }
 
 // The team has all of the entry's stones, and has lost as many as the table says.
@@ -40,7 +65,7 @@ spec fn is_scored(team: Team, entry: Entry, rules: Rules) -> Bool {
 }
 
 fn score(entry: Entry, rules: Rules) -> Team {
-  claim succeeds == (rules.drops_for(entry.stones.size) is some(n) and n < entry.stones.size)
+  claim succeeds == can_be_scored(entry, rules)
   claim if succeeds { is_scored(result, entry, rules) }
 
   thrown = entry.stones.size

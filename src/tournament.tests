@@ -1,3 +1,4 @@
+import ./lengths { Distance }
 import ./rules { DropRow }
 import ./samples { sample_rules }
 import ./scorecard { Stone }
@@ -22,4 +23,21 @@ test "every team that the table can't score is reported" {
       Problem { line: none, message: "C threw 5, and the drop table has no row for that number" },
     ],
   }
+}
+
+fn at_distances(name: Str, distances: [Distance]) -> Entry {
+  stones = distances.map(distance => Stone { line: 0, label: "", measurement: :miss, distance })
+  Entry { name, stones }
+}
+
+test "teams are ranked by what's left after their drops" {
+  entries = [
+    at_distances("A", [30, 30]),
+    at_distances("B", [199.6, 20, 20]),
+    at_distances("C", [10, 30]),
+    at_distances("D", [15, 199.6]),
+  ]
+
+  order = standings(entries, sample_rules).map(standing => "{standing.rank} {standing.team.name}")
+  expect order == ["1 B", "1 C", "3 A", "4 D"]
 }
