@@ -1,7 +1,8 @@
 // Reads the rules file, which has one setting on each line. README.md describes it.
+import ./drop_table { DropRow, DropTable }
 import ./lengths { Length, read_coordinate, read_length }
 import ./problems { Mistake, Problem, Problems, whole_file }
-import ./rules { DropRow, Rules }
+import ./rules { Rules }
 import ./triangulation { FixedPoints, Point }
 
 // The settings that have been read so far.
@@ -10,7 +11,7 @@ type Draft {
   miss: Length? = none,
   a: Point? = none,
   b: Point? = none,
-  drop_table: List<DropRow> = [],
+  drop_table: DropTable = DropTable(),
 }
 
 pub fn parse(text: Str) -> Rules {
@@ -46,12 +47,9 @@ fn set_once<T>(edit setting: T?, name: Str, take value: T) {
 }
 
 fn Draft.add_row(edit self, row: DropRow) {
-  if @drop_table.first_where(earlier => earlier.overlaps(row)) is some(earlier) {
-    thrown = max(earlier.fewest, row.fewest)
-    fail Mistake { message: "an earlier line already says what to drop of {thrown} thrown" }
+  @drop_table.add(row) catch overlap {
+    fail Mistake { message: "an earlier line already says what to drop of {overlap.thrown} thrown" }
   }
-
-  @drop_table.push(row)
 }
 
 fn read_radius(text: Str) -> Length {
@@ -87,7 +85,7 @@ fn Draft.finish(self) -> Rules {
   a = @a else fail whole_file("there's no 'point a' line")
   b = @b else fail whole_file("there's no 'point b' line")
   if a == b { fail whole_file("points a and b are in the same place") }
-  if @drop_table.is_empty() { fail whole_file("there's no 'drop' line") }
+  if @drop_table.rows.is_empty() { fail whole_file("there's no 'drop' line") }
 
   Rules { radius, miss, points: FixedPoints { a, b }, drop_table: @drop_table }
 }

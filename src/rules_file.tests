@@ -18,7 +18,7 @@ test "comments, blank lines, capitals and a Windows editor's marks are accepted"
 
 test "a row may be for just one number" {
   rules = parse(sample_rules_text.replace("12+", "14"))
-  expect rules.drop_table[2] == DropRow { fewest: 14, most: 14, drops: 2 }
+  expect rules.drop_table.rows[2] == DropRow { fewest: 14, most: 14, drops: 2 }
 }
 
 test "no setting has a default" {

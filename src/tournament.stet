@@ -54,13 +54,13 @@ pub fn standings(entries: [Entry], rules: Rules) -> List<Standing> {
 
 // The table has a row for the entry, which leaves it a stone to count.
 spec fn can_be_scored(entry: Entry, rules: Rules) -> Bool {
-  rules.drops_for(entry.stones.size) is some(drops) and drops < entry.stones.size
+  rules.drop_table.drops_for(entry.stones.size) is some(drops) and drops < entry.stones.size
 }
 
 // The team has all of the entry's stones, and has lost as many as the table says.
 spec fn is_scored(team: Team, entry: Entry, rules: Rules) -> Bool {
   team.name == entry.name
-    and team.card.dropped.size == rules.drops_for(entry.stones.size)
+    and team.card.dropped.size == rules.drop_table.drops_for(entry.stones.size)
     and is_permutation(team.card.counted + team.card.dropped, entry.stones)
 }
 
@@ -69,7 +69,7 @@ fn score(entry: Entry, rules: Rules) -> Team {
   claim if succeeds { is_scored(result, entry, rules) }
 
   thrown = entry.stones.size
-  drops = rules.drops_for(thrown) else fail Mistake {
+  drops = rules.drop_table.drops_for(thrown) else fail Mistake {
     message: "{entry.name} threw {thrown}, and the drop table has no row for that number",
   }
 

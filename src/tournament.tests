@@ -1,6 +1,6 @@
+import ./drop_table { DropRow }
 import ./lengths { Distance }
-import ./rules { DropRow }
-import ./samples { sample_rules }
+import ./samples { sample_rules, table_of }
 import ./scorecard { Stone }
 
 fn misses(name: Str, thrown: Size) -> Entry {
@@ -16,7 +16,7 @@ test "each team's drops follow from its own number of stones" {
 }
 
 test "every team that the table can't score is reported" {
-  rules = Rules { ..sample_rules, drop_table: [DropRow { fewest: 1, most: 4, drops: 1 }] }
+  rules = Rules { ..sample_rules, drop_table: table_of([DropRow { fewest: 1, most: 4, drops: 1 }]) }
   expect standings([misses("A", 1), misses("B", 2), misses("C", 5)], rules) fails Problems {
     all: [
       Problem { line: none, message: "A threw 1, and dropping 1 leaves no stone to count" },
