@@ -37,3 +37,4 @@ fn not_a_number(text: Str, lowest: Str) -> Mistake {
 expect read_coordinate("-61.5") == -61.5
 expect read_length("1000000") == 1_000_000
 expect read_length(each("", "-1", "1,5", "0.0000001", "1000000.1", "NaN")) fails Mistake { .. }
+expect read_coordinate(each("", "x", "-1000000.1", "1000000.1")) fails Mistake { .. }

@@ -1,17 +1,30 @@
 // What the official supplies for a tournament, and what follows from it for a stone or a team.
 import ./drop_table { DropTable }
 import ./lengths { Distance, Length, as_distance }
-import ./triangulation { FixedPoints, Readings, triangulate }
+import ./triangulation { FixedPoints, Readings, covering_sides, is_triangulated, triangulate }
 
 pub data Rules { radius: Length, miss: Length, points: FixedPoints, drop_table: DropTable }
 
 pub type Measurement = to_edge(Length) | triangulated(Readings) | miss
 
+// What a stone with this measurement has to be charged.
+pub spec fn Rules.charges(self, measurement: Measurement, distance: Distance) -> Bool {
+  match measurement {
+    :to_edge(edge) => distance.units == (edge.units + @radius.units) * 1_000_000
+    :triangulated(readings) => is_triangulated(distance, @points, @radius, readings)
+    :miss => distance.units == @miss.units * 1_000_000
+  }
+}
+
 pub fn Rules.distance(self, measurement: Measurement) -> Distance {
-  claim match measurement {
-    :to_edge(edge) => succeeds and result.units == (edge.units + @radius.units) * 1_000_000
-    :miss => succeeds and result.units == @miss.units * 1_000_000
-    :triangulated(_) => fails or result.units <= @radius.units * 1_000_000
+  claim if succeeds { @charges(measurement, result) }
+  claim fails
+    == (measurement is :triangulated(readings)
+      and covering_sides(@points, @radius, readings).size != 1)
+
+  // A stone that covers the pin is never charged more than one that only touches it.
+  claim if succeeds and measurement is :triangulated(_) {
+    result.units <= @radius.units * 1_000_000
   }
 
   match measurement {

@@ -2,7 +2,10 @@
 //
 // The arithmetic is in whole numbers of any size, so rounding never decides whether a position
 // exists or covers the pin.
+part proofs/triangulation
+
 import big { Integer }
+import ./geometry { Circle, Circles, Side, Surd, square }
 import ./lengths { Coordinate, Distance, Length, as_distance, distance_units_per_length_unit }
 
 // The pin is at (0, 0).
@@ -18,7 +21,48 @@ type Positions = nowhere | one(Distance) | two(Distance, Distance)
 
 pub type Unresolved = no_position | none_covers(nearest: Distance) | both_cover(Distance, Distance)
 
+// The stone's center is one reading plus the radius from each fixed point. Claims count lengths in
+// a Distance's last place.
+pub spec fn circles_for(points: FixedPoints, radius: Length, readings: Readings) -> Circles {
+  Circles {
+    a: circle_around(points.a, readings.a, radius),
+    b: circle_around(points.b, readings.b, radius),
+  }
+}
+
+spec fn circle_around(point: Point, reading: Length, radius: Length) -> Circle {
+  Circle {
+    x: point.x.units * 1_000_000,
+    y: point.y.units * 1_000_000,
+    radius: (reading.units + radius.units) * 1_000_000,
+  }
+}
+
+// The places where the center could be, from which the stone would cover the pin.
+pub spec fn covering_sides(points: FixedPoints, radius: Length, readings: Readings) -> [Side] {
+  circles = circles_for(points, radius, readings)
+  circles.sides().filter(side => circles.is_within(side, radius.units * 1_000_000))
+}
+
+// It's the smallest Distance that the meeting point is within: its true distance, rounded up.
+pub spec fn is_distance_of(distance: Distance, circles: Circles, side: Side) -> Bool {
+  every limit: Distance { (distance <= limit) == circles.is_within(side, limit.units) }
+}
+
+// Just one position covers the pin, and this is its distance.
+pub spec fn is_triangulated(
+  distance: Distance,
+  points: FixedPoints,
+  radius: Length,
+  readings: Readings,
+) -> Bool {
+  sides = covering_sides(points, radius, readings)
+  sides.size == 1 and is_distance_of(distance, circles_for(points, radius, readings), sides[0])
+}
+
 pub fn triangulate(points: FixedPoints, radius: Length, readings: Readings) -> Distance {
+  claim succeeds == (covering_sides(points, radius, readings).size == 1)
+  claim if succeeds { is_triangulated(result, points, radius, readings) }
   claim if succeeds { result <= as_distance(radius) }
 
   choose(possible_positions(points, radius, readings), as_distance(radius))
@@ -54,25 +98,66 @@ fn choose(positions: Positions, radius: Distance) -> Distance {
 //   across² = 4 |D|² ra² - along²       is the square of 2|D| times how far C is off that line,
 //   |D|² |C|² = |D|² (|A|² + ra²) + along (A·D) ± across (A×D).
 fn possible_positions(points: FixedPoints, radius: Length, readings: Readings) -> Positions {
+  spec circles = circles_for(points, radius, readings)
+  claim match result {
+    :nowhere => circles.crossing() < 0
+    :one(only) => circles.crossing() == 0 and is_distance_of(only, circles, :left)
+    :two(nearer, farther) => circles.crossing() > 0
+      and is_distance_of(nearer, circles, nearer_side(circles))
+      and is_distance_of(farther, circles, farther_side(circles))
+  }
+
   a = Vector { x: exact(points.a.x), y: exact(points.a.y) }
   d = Vector { x: exact(points.b.x).sub(a.x), y: exact(points.b.y).sub(a.y) }
+  prove a.x.value() == circles.a.x and a.y.value() == circles.a.y
+  prove d.x.value() == circles.b.x - circles.a.x and d.y.value() == circles.b.y - circles.a.y
   ra_squared = exact(readings.a).add(exact(radius)).pow(2)
   rb_squared = exact(readings.b).add(exact(radius)).pow(2)
   d_squared = d.dot(d)
 
   along = ra_squared.sub(rb_squared).add(d_squared)
   across_squared = d_squared.mul(ra_squared).mul_int(4).sub(along.pow(2))
+  prove d_squared.value() == circles.apart()
+  prove circles.apart() > 0
+  prove ra_squared.value() == square(circles.a.radius)
+  prove rb_squared.value() == square(circles.b.radius)
+  prove along.value() == circles.along()
+  prove across_squared.value() == circles.crossing() by { geometry.expand_crossing(circles) }
+  proof negative_by_value(across_squared)
   if across_squared.negative { return :nowhere }
 
   middle = d_squared.mul(a.dot(a).add(ra_squared)).add(along.mul(a.dot(d)))
-  if across_squared.is_zero() { return :one(distance_up(middle, d_squared)) }
+  prove middle.value() == circles.middle(0, 0) by {
+    middle_from_parts(
+      circles,
+      a,
+      d,
+      d_squared.value(),
+      ra_squared.value(),
+      along.value(),
+      middle.value(),
+    )
+  }
+
+  if across_squared.is_zero() {
+    only = distance_up(middle, d_squared)
+    proof touching_distance(circles, only)
+    return :one(only)
+  }
 
   // Each root is rounded so that the sum is rounded up.
   spread_squared = across_squared.mul(a.cross(d).pow(2))
-  :two(
-    distance_up(middle.sub(root_down(spread_squared)), d_squared),
-    distance_up(middle.add(root_up(spread_squared)), d_squared),
-  )
+  prove spread_squared.value() == square(circles.skew(0, 0)) * circles.crossing() by {
+    spread_from_parts(circles, a, d, across_squared.value(), spread_squared.value())
+  }
+
+  low = root_down(spread_squared)
+  high = root_up(spread_squared)
+  nearer = distance_up(middle.sub(low), d_squared)
+  farther = distance_up(middle.add(high), d_squared)
+  proof nearer_distance(circles, low.value(), nearer)
+  proof farther_distance(circles, high.value(), farther)
+  :two(nearer, farther)
 }
 
 // Counts in a Distance's last place.
@@ -87,17 +172,31 @@ fn Vector.cross(self, other: Vector) -> Integer { @x.mul(other.y).sub(@y.mul(oth
 
 // Returns √(numerator / denominator), rounded up.
 fn distance_up(numerator: Integer, denominator: Integer) -> Distance {
-  square = numerator.div_rounded(denominator, :ceiling) else panic("the fixed points differ")
-  Distance.units(root_up(square).to_int() else panic("a center is within reach of a fixed point"))
+  claim if denominator.value() > 0 {
+    is_root_of_ratio(result, numerator.value(), denominator.value())
+  }
+
+  ratio = numerator.div_rounded(denominator, :ceiling) else panic("the fixed points differ")
+  distance =
+    Distance.units(root_up(ratio).to_int() else panic("a center is within reach of a fixed point"))
+  proof rounding_twice_is_exact(distance, ratio.value(), numerator.value(), denominator.value())
+  distance
 }
 
-fn root_down(square: Integer) -> Integer {
-  require not square.negative
+fn root_down(number: Integer) -> Integer {
+  require not number.negative
+  claim is_root_down(result.value(), number.value())
 
-  square.magnitude.sqrt().to_integer()
+  // The library's square root isn't proved, so its answer is checked.
+  root = number.magnitude.sqrt().to_integer()
+  rest = number.sub(root.mul(root))
+  if rest.negative or rest.compare(root.mul_int(2)) > 0 { panic("the square root is rounded down") }
+  root
 }
 
-fn root_up(square: Integer) -> Integer {
-  root = root_down(square)
-  if root.mul(root) == square { root } else { root.add_int(1) }
+fn root_up(number: Integer) -> Integer {
+  claim is_root_up(result.value(), number.value())
+
+  root = root_down(number)
+  if root.mul(root).compare(number) == 0 { root } else { root.add_int(1) }
 }

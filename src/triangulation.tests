@@ -51,6 +51,14 @@ test "an irrational distance is rounded up in the twelfth place" {
   expect triangulate(fixed(1, 61, 61, 1), 14.2, Readings { a: 45.8, b: 45.8 }) == 1.414213562374
 }
 
+test "a root is rounded either way, beside a perfect square of any size" (n: u64, shift: u8) {
+  root = Integer.from_int(Int(n / 2)).add_int(2).shl(shift)
+  perfect = root.mul(root)
+  expect root_down(perfect) == root and root_up(perfect) == root
+  expect root_down(perfect.sub_int(1)) == root.sub_int(1) and root_up(perfect.sub_int(1)) == root
+  expect root_down(perfect.add_int(1)) == root and root_up(perfect.add_int(1)) == root.add_int(1)
+}
+
 test "any lengths give an answer that doesn't depend on the points' order" (
   points: FixedPoints,
   radius: Length,

@@ -1,0 +1,105 @@
+// Multiplies out the distance from a meeting point, to get the formula that the code uses.
+part of geometry
+
+// From (x, y), apart × distance² == middle ± skew × √crossing.
+pub spec fn Circles.middle(self, x: Int, y: Int) -> Int {
+  @apart() * (square(@a.x - x) + square(@a.y - y) + square(@a.radius))
+    + @along() * ((@a.x - x) * (@b.x - @a.x) + (@a.y - y) * (@b.y - @a.y))
+}
+
+pub spec fn Circles.skew(self, x: Int, y: Int) -> Int {
+  (@a.y - y) * (@b.x - @a.x) - (@a.x - x) * (@b.y - @a.y)
+}
+
+pub proof fn expand_crossing(circles: Circles) {
+  claim circles.crossing()
+    == 4 * circles.apart() * square(circles.a.radius) - square(circles.along())
+
+  heron(circles.a.radius, circles.b.radius, circles.apart())
+}
+
+proof fn heron(ra: Int, rb: Int, apart: Int) {
+  claim (square(ra + rb) - apart) * (apart - square(ra - rb))
+    == 4 * apart * square(ra) - square(square(ra) - square(rb) + apart)
+}
+
+proof fn expand_distance(circles: Circles, side: Side, x: Int, y: Int) {
+  claim circles.squared_distance(side, x, y).whole == 4 * circles.apart() * circles.middle(x, y)
+  claim circles.squared_distance(side, x, y).roots
+    == 4 * circles.apart() * (side.turn * circles.skew(x, y))
+
+  expand_crossing(circles)
+  place = circles.meeting(side)
+  prove square(place.x.roots) + square(place.y.roots) == circles.apart()
+  multiply_both_sides(
+    square(place.x.roots) + square(place.y.roots),
+    circles.apart(),
+    circles.crossing(),
+  )
+  prove place.x.whole - circles.scale() * x
+    == 2 * circles.apart() * (circles.a.x - x) + circles.along() * (circles.b.x - circles.a.x)
+  prove place.y.whole - circles.scale() * y
+    == 2 * circles.apart() * (circles.a.y - y) + circles.along() * (circles.b.y - circles.a.y)
+  expand_whole(
+    circles.a.x - x,
+    circles.a.y - y,
+    circles.b.x - circles.a.x,
+    circles.b.y - circles.a.y,
+    circles.apart(),
+    circles.along(),
+    circles.crossing(),
+    square(circles.a.radius),
+  )
+}
+
+proof fn expand_whole(
+  ux: Int,
+  uy: Int,
+  dx: Int,
+  dy: Int,
+  apart: Int,
+  along: Int,
+  crossing: Int,
+  ra2: Int,
+) {
+  require apart == square(dx) + square(dy), crossing == 4 * apart * ra2 - square(along)
+  claim square(2 * apart * ux + along * dx) + square(2 * apart * uy + along * dy) + apart * crossing
+    == 4 * apart * (apart * (square(ux) + square(uy) + ra2) + along * (ux * dx + uy * dy))
+}
+
+proof fn square_of_scaled(apart: Int, length: Int) {
+  claim square(2 * apart * length) == 4 * apart * (apart * square(length))
+}
+
+// `is_within`, with the common factor taken out.
+pub proof fn simplify_within(circles: Circles, side: Side, limit: Int) {
+  require circles.apart() > 0
+  claim circles.is_within(side, limit)
+    == Surd { whole: circles.middle(0, 0), roots: side.turn * circles.skew(0, 0) }.is_at_most(
+      circles.crossing(),
+      circles.apart() * square(limit),
+    )
+
+  expand_distance(circles, side, 0, 0)
+  square_of_scaled(circles.apart(), limit)
+  cancel_factor(
+    4 * circles.apart(),
+    circles.middle(0, 0),
+    side.turn * circles.skew(0, 0),
+    circles.crossing(),
+    circles.apart() * square(limit),
+  )
+}
+
+proof fn cancel_factor(factor: Int, whole: Int, roots: Int, radicand: Int, limit: Int) {
+  require factor > 0
+  claim Surd { whole: factor * whole, roots: factor * roots }.is_at_most(radicand, factor * limit)
+    == Surd { whole, roots }.is_at_most(radicand, limit)
+
+  scaling_keeps_order(whole, limit, factor)
+  scaling_keeps_order(roots, 0, factor)
+  prove square(factor) > 0
+  scaling_keeps_order(square(roots) * radicand, square(limit - whole), square(factor))
+  prove square(factor * roots) * radicand == square(roots) * radicand * square(factor)
+  prove square(factor * limit - factor * whole) == square(limit - whole) * square(factor)
+}
