@@ -62,15 +62,24 @@ fn cell(reader: csv.Reader, column: Str) -> Str {
 
 // Ignores case and spacing, so that a slip in typing doesn't split a team in two.
 fn key(name: Str) -> Text {
-  unicode.name_key(name.replace("\u{a0}", " ").words().list().join(" "))
+  visible = unicode.split_where(name, is_stray_mark).join("")
+  unicode.name_key(unicode.words(visible).join(" "))
+}
+
+// Marks that come along unseen when text is pasted, or files are joined. Other invisible characters
+// can mean something, as they do in the flags of England and Scotland.
+fn is_stray_mark(c: Char) -> Bool {
+  c is '\u{ad}' | '\u{200b}' | '\u{200e}' | '\u{200f}' | '\u{2060}' | '\u{feff}'
 }
 
 fn Sheet.add(edit self, row: Row, rules: Rules) {
-  if row.team.is_empty() or row.stone.is_empty() {
+  team = key(row.team)
+  label = key(row.stone)
+  if team.is_empty() or label.is_empty() {
     fail Mistake { message: "a row needs both a team and a name for the stone" }
   }
 
-  first_line = @lines.get_or_insert((key(row.team), key(row.stone)), row.line)
+  first_line = @lines.get_or_insert((team, label), row.line)
   if first_line != row.line {
     fail Mistake { message: "{row.team}, {row.stone}: this stone is already on line {first_line}" }
   }
@@ -79,7 +88,7 @@ fn Sheet.add(edit self, row: Row, rules: Rules) {
     fail Mistake { message: "{row.team}, {row.stone}: {mistake.message}" }
   }
 
-  @entries.get_or_insert(key(row.team), Entry { name: row.team, stones: [] }).stones.push(stone)
+  @entries.get_or_insert(team, Entry { name: row.team, stones: [] }).stones.push(stone)
 }
 
 fn Row.measure(self, rules: Rules) -> Stone {

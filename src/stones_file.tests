@@ -23,6 +23,19 @@ test "case and spacing don't split a team" {
     == ["Team Åre: 15.2 16.2 17.2"]
 }
 
+test "no kind of space, and no invisible mark, makes a second team or a second stone" {
+  gap = each("\t", "\u{2009}", "\u{202f}", "\u{3000}", " \u{200b} ", "\u{feff} ", " \u{200e}")
+  expect summary("{header}Team A,1,1,,\nTeam{gap}A,2,2,,\n{gap}Team A,3,3,,\n")
+    == ["Team A: 15.2 16.2 17.2"]
+  expect problems_in("{header}A,G 1,1,,\nA,G{gap}1,1,,\n")
+    == ["f:3: A, G{gap}1: this stone is already on line 2"]
+}
+
+test "a name that can't be seen is missing" {
+  expect problems_in("{header}{each("\u{200b},1", "A,\u{200b}")},1,,")
+    == ["f:2: a row needs both a team and a name for the stone"]
+}
+
 test "a spreadsheet's export is accepted, with its columns in any order" {
   text = "\u{feff}Stone,Note, Team ,B,A,Pin\r\n1,late,\"Lee, J\",,, 5 \r\n,,,,,\r\n"
   expect summary(text) == ["Lee, J: 19.2"]
