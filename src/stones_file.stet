@@ -1,8 +1,8 @@
 // Reads the stones file, a CSV with one row for each stone thrown. README.md describes it.
-import csv
 import unicode
 import ./lengths { Distance, read_length }
 import ./problems { Mistake, Problem, Problems, whole_file }
+import ./records { Record, read_table }
 import ./rules { Measurement, Rules }
 import ./scorecard { Stone }
 import ./triangulation { Readings, Unresolved }
@@ -16,48 +16,74 @@ type Row { line: Size, team: Str, stone: Str, pin: Str, a: Str, b: Str }
 // The rows that have been read so far. Names are looked up by `key`.
 type Sheet { entries: Map<Text, Entry> = Map(), lines: Map<(Text, Text), Size> = Map() }
 
-const columns = ["team", "stone", "pin", "a", "b"]
+// Where each column is in a row.
+type Columns { team: Size, stone: Size, pin: Size, a: Size, b: Size }
 
 // Returns the teams in the order in which they first appear.
 pub fn parse(text: Str, rules: Rules) -> List<Entry> {
+  table = read_table(text)
+  if table.records.is_empty() and table.broken is some(problem) { fail Problems { all: [problem] } }
+
   var sheet = Sheet {}, problems = List<Problem>()
-  for_each_row(text, row => {
+  for row in rows_of(table.records) {
     sheet.add(row, rules) catch mistake {
       problems.push(Problem { line: row.line, message: mistake.message })
     }
-  }) catch csv.ParseError(e) {
-    problems.push(Problem { line: e.line, message: "{e.kind.message()}" })
   }
 
+  if table.broken is some(problem) { problems.push(problem) }
   if not problems.is_empty() { fail Problems { all: problems } }
   if sheet.entries.is_empty() { fail whole_file("there are no stones") }
   sheet.entries.values()
 }
 
-fn for_each_row(text: Str, handle: fn(Row)) {
-  var reader = csv.named_reader(text, ',')
-  reader.rename_columns(name => key(name))
-  if not columns.all(column => reader.names.has(column)) {
-    fail whole_file("the first row has to name the columns {columns.join(",")}")
+// Leaves out the header, and rows whose cells are all blank.
+fn rows_of(records: [Record]) -> List<Row> {
+  header = records.first() else fail no_header()
+  columns = Columns {
+    team: find_column(header, "team"),
+    stone: find_column(header, "stone"),
+    pin: find_column(header, "pin"),
+    a: find_column(header, "a"),
+    b: find_column(header, "b"),
   }
 
-  while reader.next() {
-    if reader.row.all(text_in_cell => unicode.trim(text_in_cell).is_empty()) { continue }
-    handle(Row {
-      line: reader.line,
-      team: cell(reader, "team"),
-      stone: cell(reader, "stone"),
-      pin: cell(reader, "pin"),
-      a: cell(reader, "a"),
-      b: cell(reader, "b"),
-    })
+  var rows = List<Row>()
+  for record in records[1..] {
+    if not is_blank(record) { rows.push(columns.row(record)) }
   }
+
+  rows
 }
 
-fn cell(reader: csv.Reader, column: Str) -> Str {
-  from reader
+fn is_blank(record: Record) -> Bool { record.cells.all(cell => unicode.trim(cell).is_empty()) }
 
-  unicode.trim(reader.get(column) else panic("the header has every column"))
+fn find_column(header: Record, name: Str) -> Size {
+  names = header.cells.map(cell => key(cell))
+  if names.count(other => other == name) > 1 {
+    fail Problems {
+      all: [Problem { line: header.line, message: "two columns have the same name" }],
+    }
+  }
+
+  names.find_where(other => other == name) else fail no_header()
+}
+
+fn no_header() -> Problems {
+  whole_file("the first row has to name the columns team,stone,pin,a,b")
+}
+
+fn Columns.row(self, record: Record) -> Row {
+  from record
+
+  Row {
+    line: record.line,
+    team: unicode.trim(record.cells[@team]),
+    stone: unicode.trim(record.cells[@stone]),
+    pin: unicode.trim(record.cells[@pin]),
+    a: unicode.trim(record.cells[@a]),
+    b: unicode.trim(record.cells[@b]),
+  }
 }
 
 // Ignores case and spacing, so that a slip in typing doesn't split a team in two.

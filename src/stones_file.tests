@@ -60,6 +60,25 @@ test "every bad row is reported" {
   ]
 }
 
+test "a pair of stray quotes can't swallow a stone" {
+  swallowed: List<Text> = [
+    "f:2: a quoted cell runs on into another row, so look for a stray \" here",
+  ]
+  expect problems_in("team,stone,pin,a,b,note\nA,1,5,,,\"\nA,2,90,,,\"\n") == swallowed
+  expect problems_in("{header}\",1,5,,\n\",2,90,,\n") == swallowed
+}
+
+test "a note may have commas, or several lines" {
+  text = "team,stone,pin,a,b,note\nA,1,5,,,\"late,\nredone\"\nA,2,6,,,\"1, 2, 3, 4, 5, 6\"\n"
+  expect summary(text) == ["A: 19.2 20.2"]
+}
+
+test "other columns are ignored even if they share a name, but ours have to be there once" {
+  expect summary("note,team,stone,pin,a,b,note,Note\nx,A,1,5,,,y,z\n") == ["A: 19.2"]
+  expect problems_in("team,stone,pin,a,b,{each("pin", "PIN")}\nA,1,5,,,6\n")
+    == ["f:1: two columns have the same name"]
+}
+
 test "a stone that could cover the pin from either position is reported" {
   points = FixedPoints { a: Point { x: -35, y: -1 }, b: Point { x: 35, y: -1 } }
   expect problems_in("{header}A,1,,22.8,22.8", Rules { ..sample_rules, points }) == [

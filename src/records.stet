@@ -1,0 +1,60 @@
+// Splits a CSV into its rows, all of one width.
+import csv
+import ./problems { Problem }
+
+// `line` is where the row starts.
+pub data Record { line: Size, cells: List<Text> }
+
+// The first record is the header. If a row is `broken`, these are the records before it.
+pub data Table { records: List<Record>, broken: Problem? }
+
+// These are all the rows of the text, in order, by the CSV library's definition of the format.
+pub spec fn are_records_of(records: [Record], text: Str) -> Bool {
+  have_cells(records, csv.table_of(csv.without_bom(text, true), ','))
+}
+
+spec fn have_cells(records: [Record], rows: [List<List<u8>>]) -> Bool {
+  records.size == rows.size and every i in 0..rows.size {
+    records[i].cells.size == rows[i].size
+      and every j in 0..rows[i].size { records[i].cells[j].bytes == rows[i][j] }
+  }
+}
+
+pub fn read_table(text: Str) -> Table {
+  claim if result.broken is none { are_records_of(result.records, text) }
+  claim every record in result.records { record.cells.size == result.records[0].cells.size }
+
+  var reader = csv.reader(text, ','), records = List<Record>()
+  spec rows = csv.table_of(csv.without_bom(text, true), ',')
+  loop {
+    invariant reader.separator_byte() == ',' and not reader.is_exact()
+    invariant records.size <= rows.size and have_cells(records, rows[..records.size])
+    invariant rows[records.size..] == csv.table_of(reader.remaining(), ',')
+    invariant every record in records { record.cells.size == records[0].cells.size }
+
+    has_row = reader.next() catch e {
+      return Table { records, broken: Problem { line: e.line, message: "{e.kind.message()}" } }
+    }
+
+    if not has_row { return Table { records, broken: none } }
+    if flaw(reader.row, records.first()?.cells.size else reader.row.size) is some(message) {
+      return Table { records, broken: Problem { line: reader.line, message } }
+    }
+
+    records.push(Record { line: reader.line, cells: reader.row })
+  }
+}
+
+fn flaw(cells: [Text], width: Size) -> Text? {
+  if cells.size != width {
+    return "a row has a different number of cells than the header"
+  }
+
+  // Two stray quotes, such as ditto marks, join their rows into one that's still valid CSV. The
+  // cell between them then has the line break, and a whole row's commas.
+  if cells.any(cell => cell.has('\n') and cell.count(",") >= width - 1) {
+    return "a quoted cell runs on into another row, so look for a stray \" here"
+  }
+
+  none
+}
