@@ -1,0 +1,164 @@
+// Finds the stones file's columns by name, and reads what each row says.
+import unicode
+import ./lengths { Length, Number, read_length }
+import ./problems { Mistake, Problem, Problems, whole_file }
+import ./records { Record }
+import ./rules { Measurement }
+import ./triangulation { Readings }
+
+// As it was written, and the key that it's compared by.
+pub data Name { written: Str, key: Text }
+
+// One row's cells, without the spaces around them.
+pub data Row { line: Size, team: Name, stone: Name, pin: Str, a: Str, b: Str }
+
+// Where each column is in a row.
+type Columns { team: Size, stone: Size, pin: Size, a: Size, b: Size }
+
+// Leaves out the header, and records whose cells are all blank.
+pub fn rows_of(records: [Record]) -> List<Row> {
+  claim if succeeds {
+    records.size > 0
+      and columns_in(records[0]) returns columns
+      and are_rows_of(result, records[1..], columns)
+  }
+
+  header = records.first() else fail no_header()
+  columns = columns_in(header)
+  body = records[1..]
+  var rows = List<Row>()
+  for at, record in body {
+    invariant are_rows_of(rows, body[..at], columns)
+
+    if not is_blank(record) { rows.push(columns.row(record)) }
+  }
+
+  rows
+}
+
+spec fn are_rows_of(rows: [Row], records: [Record], columns: Columns) -> Bool {
+  filled = records.filter(record => not is_blank(record))
+  rows.size == filled.size and every i in 0..rows.size { is_row_of(rows[i], filled[i], columns) }
+}
+
+spec fn is_row_of(row: Row, record: Record, columns: Columns) -> Bool {
+  row.line == record.line
+    and is_cell(row.team.written, record, columns.team)
+    and is_cell(row.stone.written, record, columns.stone)
+    and is_cell(row.pin, record, columns.pin)
+    and is_cell(row.a, record, columns.a)
+    and is_cell(row.b, record, columns.b)
+}
+
+spec fn is_cell(text: Str, record: Record, column: Size) -> Bool {
+  column < record.cells.size and text == unicode.trim(record.cells[column])
+}
+
+fn is_blank(record: Record) -> Bool { record.cells.all(cell => unicode.trim(cell).is_empty()) }
+
+fn columns_in(header: Record) -> Columns {
+  claim if succeeds {
+    every (column, name) in [
+      (result.team, "team"),
+      (result.stone, "stone"),
+      (result.pin, "pin"),
+      (result.a, "a"),
+      (result.b, "b"),
+    ] {
+      column < header.cells.size and key(header.cells[column]) == name
+    }
+  }
+
+  Columns {
+    team: find_column(header, "team"),
+    stone: find_column(header, "stone"),
+    pin: find_column(header, "pin"),
+    a: find_column(header, "a"),
+    b: find_column(header, "b"),
+  }
+}
+
+fn find_column(header: Record, name: Str) -> Size {
+  claim if succeeds {
+    result < header.cells.size and key(header.cells[result]) == name
+  }
+
+  names = header.cells.map(cell => key(cell))
+  if names.count(other => other == name) > 1 {
+    fail Problems {
+      all: [Problem { line: header.line, message: "two columns have the same name" }],
+    }
+  }
+
+  names.find_where(other => other == name) else fail no_header()
+}
+
+fn no_header() -> Problems {
+  whole_file("the first row has to name the columns team,stone,pin,a,b")
+}
+
+fn Columns.row(self, record: Record) -> Row {
+  from record
+  claim is_row_of(result, record, self)
+  claim result.team.key == key(result.team.written)
+    and result.stone.key == key(result.stone.written)
+
+  Row {
+    line: record.line,
+    team: name_in(record.cells[@team]),
+    stone: name_in(record.cells[@stone]),
+    pin: unicode.trim(record.cells[@pin]),
+    a: unicode.trim(record.cells[@a]),
+    b: unicode.trim(record.cells[@b]),
+  }
+}
+
+fn name_in(cell: Str) -> Name {
+  from cell
+
+  written = unicode.trim(cell)
+  Name { written, key: key(written) }
+}
+
+// Ignores case and spacing, so that a slip in typing doesn't split a team in two.
+fn key(name: Str) -> Text {
+  visible = unicode.split_where(name, is_stray_mark).join("")
+  unicode.name_key(unicode.words(visible).join(" "))
+}
+
+// Marks that come along unseen when text is pasted, or files are joined. Other invisible characters
+// can mean something, as they do in the flags of England and Scotland.
+fn is_stray_mark(c: Char) -> Bool {
+  c is '\u{ad}' | '\u{200b}' | '\u{200e}' | '\u{200f}' | '\u{2060}' | '\u{feff}'
+}
+
+// The row gives this measurement, and has nothing in the cells for any other.
+pub spec fn Row.says(self, measurement: Measurement) -> Bool {
+  is_miss = @pin.equals_no_case_ascii("miss")
+  match measurement {
+    :miss => is_miss and @a == "" and @b == ""
+    :to_edge(edge) => not is_miss and spells(@pin, edge) and @a == "" and @b == ""
+    :triangulated(readings) => @pin == "" and spells(@a, readings.a) and spells(@b, readings.b)
+  }
+}
+
+spec fn spells(text: Str, length: Length) -> Bool {
+  text != "" and Number.read(text) is some(number) and number == length
+}
+
+pub fn Row.measurement(self) -> Measurement {
+  claim if succeeds { @says(result) }
+  claim every measurement: Measurement {
+    if @says(measurement) { succeeds and result == measurement }
+  }
+
+  match (@pin.is_empty(), @a.is_empty(), @b.is_empty()) {
+    (false, true, true) => if @pin.equals_no_case_ascii("miss") {
+      :miss
+    } else {
+      :to_edge(read_length(@pin))
+    }
+    (true, false, false) => :triangulated(Readings { a: read_length(@a), b: read_length(@b) })
+    else => fail Mistake { message: "fill in either pin (a reading or 'miss'), or both a and b" }
+  }
+}
