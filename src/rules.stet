@@ -16,11 +16,14 @@ pub spec fn Rules.charges(self, measurement: Measurement, distance: Distance) ->
   }
 }
 
+// Only a triangulated stone can be unresolved, if no position or more than one covers the pin.
+pub spec fn Rules.can_resolve(self, measurement: Measurement) -> Bool {
+  if measurement is :triangulated(readings) { covering_sides(@points, @radius, readings).size == 1 }
+}
+
 pub fn Rules.distance(self, measurement: Measurement) -> Distance {
   claim if succeeds { @charges(measurement, result) }
-  claim fails
-    == (measurement is :triangulated(readings)
-      and covering_sides(@points, @radius, readings).size != 1)
+  claim succeeds == @can_resolve(measurement)
 
   // A stone that covers the pin is never charged more than one that only touches it.
   claim if succeeds and measurement is :triangulated(_) {

@@ -3,56 +3,174 @@ import ./lengths { Distance }
 import ./problems { Mistake, Problem, Problems, whole_file }
 import ./records { read_table }
 import ./rows { Row, rows_of }
-import ./rules { Rules }
+import ./rules { Measurement, Rules }
 import ./scorecard { Stone }
 import ./triangulation { Unresolved }
 
 // A team's name as it was first written, and its stones in the file's order.
-pub data Entry { name: Text, stones: List<Stone> }
+pub data Entry { name: Text, key: Text, stones: List<Stone> }
 
-// The rows that have been read so far. Names are looked up by `key`.
-type Sheet { entries: Map<Text, Entry> = Map(), lines: Map<(Text, Text), Size> = Map() }
+// The rows that have been read so far, by the keys of their names.
+type Sheet {
+  entries: Map<Text, Entry> = Map(),
+  lines: Map<(Text, Text), Size> = Map(),
+  problems: List<Problem> = [],
+}
 
 // Returns the teams in the order in which they first appear.
 pub fn parse(text: Str, rules: Rules) -> List<Entry> {
+  claim if succeeds {
+    read_table(text).broken is none and rows_of(read_table(text).records) succeeds
+  }
+
+  claim if read_table(text).broken is none and rows_of(read_table(text).records) returns rows {
+    succeeds == (rows.size > 0 and are_sound(rows, rules))
+      and if succeeds { are_entries_of(result, rows, rules) }
+  }
+
+  // No stone is lost or counted twice.
+  claim if succeeds and rows_of(read_table(text).records) returns rows {
+    result.sum(entry => entry.stones.size) == rows.size
+  }
+
   table = read_table(text)
   if table.records.is_empty() and table.broken is some(problem) { fail Problems { all: [problem] } }
 
-  var sheet = Sheet {}, problems = List<Problem>()
-  for row in rows_of(table.records) {
-    sheet.add(row, rules) catch mistake {
-      problems.push(Problem { line: row.line, message: mistake.message })
-    }
-  }
-
-  if table.broken is some(problem) { problems.push(problem) }
-  if not problems.is_empty() { fail Problems { all: problems } }
+  all_rows = rows_of(table.records)
+  var sheet = read_rows(all_rows, rules)
+  if table.broken is some(problem) { sheet.problems.push(problem) }
+  if not sheet.problems.is_empty() { fail Problems { all: sheet.problems } }
   if sheet.entries.is_empty() { fail whole_file("there are no stones") }
+  proof listing_keeps_teams(sheet.entries, all_rows, rules)
   sheet.entries.values()
 }
 
-fn Sheet.add(edit self, row: Row, rules: Rules) {
+// Every row has its names and a measurement that can be resolved, and no stone is there twice.
+spec fn are_sound(rows: [Row], rules: Rules) -> Bool {
+  every i in 0..rows.size {
+    is_named(rows[i])
+      and is_measured(rows[i], rules)
+      and every j in 0..i { stone_id(rows[j]) != stone_id(rows[i]) }
+  }
+}
+
+spec fn is_named(row: Row) -> Bool { row.team.key != "" and row.stone.key != "" }
+spec fn stone_id(row: Row) -> (Text, Text) { (row.team.key, row.stone.key) }
+
+spec fn is_measured(row: Row, rules: Rules) -> Bool {
+  any measurement: Measurement { row.says(measurement) and rules.can_resolve(measurement) }
+}
+
+// Each team has one entry, and each row is one stone of its own team.
+spec fn are_entries_of(entries: [Entry], rows: [Row], rules: Rules) -> Bool {
+  (every i in 0..entries.size {
+    every j in 0..i { entries[j].key != entries[i].key }
+  })
+    and (every row in rows {
+      any entry in entries { entry.key == row.team.key }
+    })
+    and every entry in entries { is_entry_of(entry, rows_for(entry.key, rows), rules) }
+}
+
+spec fn rows_for(team: Text, rows: [Row]) -> [Row] { rows.filter(row => row.team.key == team) }
+
+spec fn is_entry_of(entry: Entry, own: [Row], rules: Rules) -> Bool {
+  entry.stones.size == own.size
+    and own.size > 0
+    and entry.name == own[0].team.written
+    and every i in 0..own.size { is_stone_of(entry.stones[i], own[i], rules) }
+}
+
+// It has the row's own measurement, and the distance that's due for that.
+spec fn is_stone_of(stone: Stone, row: Row, rules: Rules) -> Bool {
+  opaque
+  stone.line == row.line
+    and stone.label == row.stone.written
+    and row.says(stone.measurement)
+    and rules.charges(stone.measurement, stone.distance)
+}
+
+fn read_rows(rows: [Row], rules: Rules) -> Sheet {
+  claim result.problems.is_empty() == are_sound(rows, rules)
+  claim if result.problems.is_empty() { has_teams(result.entries, rows, rules) }
+  claim result.entries.values().sum(entry => entry.stones.size) + result.problems.size == rows.size
+
+  var sheet = Sheet {}
+  for at, row in rows {
+    invariant sheet.entries.values().sum(entry => entry.stones.size) + sheet.problems.size == at
+    invariant sheet.problems.is_empty() == are_sound(rows[..at], rules)
+    invariant if sheet.problems.is_empty() { has_teams(sheet.entries, rows[..at], rules) }
+    invariant if sheet.problems.is_empty() { has_ids(sheet.lines, rows[..at]) }
+
+    stone = read_stone(row, rules, edit sheet.lines) catch mistake {
+      sheet.problems.push(Problem { line: row.line, message: mistake.message })
+      continue
+    }
+
+    add_stone(edit sheet.entries, row, stone)
+  }
+
+  sheet
+}
+
+spec fn has_teams(entries: Map<Text, Entry>, rows: [Row], rules: Rules) -> Bool {
+  (every row in rows { entries.has(row.team.key) }) and every team, entry in entries {
+    entry.key == team and is_entry_of(entry, rows_for(team, rows), rules)
+  }
+}
+
+proof fn listing_keeps_teams(entries: Map<Text, Entry>, rows: [Row], rules: Rules) {
+  require has_teams(entries, rows, rules)
+  claim are_entries_of(entries.values(), rows, rules)
+
+  prove every row in rows {
+    any entry in entries.values() { entry.key == row.team.key }
+  } by {
+    prove entries.get(row.team.key) is some(entry)
+      and entry.key == row.team.key
+      and entries.values().has(entry)
+  }
+}
+
+spec fn has_ids(lines: Map<(Text, Text), Size>, rows: [Row]) -> Bool {
+  (every row in rows { lines.has(stone_id(row)) }) and every id, _ in lines {
+    any row in rows { stone_id(row) == id }
+  }
+}
+
+fn add_stone(edit entries: Map<Text, Entry>, row: Row, take stone: Stone) {
   team = row.team.key
-  label = row.stone.key
-  if team.is_empty() or label.is_empty() {
+  entries.get_or_insert(team, Entry { name: row.team.written, key: team, stones: [] }).stones
+    .push(stone)
+}
+
+// `lines` has the line on which each stone was first seen.
+fn read_stone(row: Row, rules: Rules, edit lines: Map<(Text, Text), Size>) -> Stone {
+  claim succeeds
+    == (is_named(row) and not (old lines).has(stone_id(row)) and is_measured(row, rules))
+  claim if succeeds { is_stone_of(result, row, rules) }
+
+  if row.team.key.is_empty() or row.stone.key.is_empty() {
     fail Mistake { message: "a row needs both a team and a name for the stone" }
   }
 
-  first_line = @lines.get_or_insert((team, label), row.line)
-  if first_line != row.line {
-    fail Mistake {
-      message: "{row.team.written}, {row.stone.written}: this stone is already on line {first_line}",
-    }
+  id = (row.team.key, row.stone.key)
+  if lines.get(id) is some(first_line) {
+    fail about(row, "this stone is already on line {first_line}")
   }
 
-  stone = measure(row, rules) catch mistake {
-    fail Mistake { message: "{row.team.written}, {row.stone.written}: {mistake.message}" }
-  }
+  lines[id] = row.line
+  measure(row, rules) catch mistake { fail about(row, mistake.message) }
+}
 
-  @entries.get_or_insert(team, Entry { name: row.team.written, stones: [] }).stones.push(stone)
+fn about(row: Row, message: Str) -> Mistake {
+  Mistake { message: "{row.team.written}, {row.stone.written}: {message}" }
 }
 
 fn measure(row: Row, rules: Rules) -> Stone {
+  claim succeeds == is_measured(row, rules)
+  claim if succeeds { is_stone_of(result, row, rules) }
+
   measurement = row.measurement()
   distance = rules.distance(measurement) catch unresolved {
     fail Mistake { message: "can't triangulate a = {row.a}, b = {row.b}: {explain(unresolved)}" }

@@ -6,7 +6,7 @@ import ./scorecard { Stone }
 fn misses(name: Str, thrown: Size) -> Entry {
   stones =
     List.filled_by(thrown, line => Stone { line, label: "", measurement: :miss, distance: 199.6 })
-  Entry { name, stones }
+  Entry { name, key: name, stones }
 }
 
 test "each team's drops follow from its own number of stones" {
@@ -27,7 +27,7 @@ test "every team that the table can't score is reported" {
 
 fn at_distances(name: Str, distances: [Distance]) -> Entry {
   stones = distances.map(distance => Stone { line: 0, label: "", measurement: :miss, distance })
-  Entry { name, stones }
+  Entry { name, key: name, stones }
 }
 
 test "teams are ranked by what's left after their drops" {
