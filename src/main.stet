@@ -27,6 +27,24 @@ fn refusal(file: cli.File, problems: Problems) -> Refusal {
 }
 
 fn ranking_text(options: Options) -> Text {
+  // Each stage is given what the one before it returned, and the report is what comes back.
+  claim before stones_file.parse(_, given) {
+    last rules_file.parse returned rules and identical(rules, given)
+  }
+
+  claim before tournament.standings(entries, given) {
+    last rules_file.parse returned rules
+      and identical(rules, given)
+      and last stones_file.parse returned teams
+      and identical(teams, entries)
+  }
+
+  claim before report.render(ranked, places) {
+    last tournament.standings returned all and identical(all, ranked) and places == options.places
+  }
+
+  claim if succeeds { last report.render returned text and text == result }
+
   rules_text = io.read_text(options.rules.path())
   stones_text = io.read_text(options.stones.path())
   rules = rules_file.parse(rules_text) catch e { fail refusal(options.rules, e) }
@@ -44,6 +62,15 @@ fn report_refusal(refused: Refusal) -> u8 {
 }
 
 fn main() -> u8 {
+  // Nothing is printed from input that has a problem, and exit code 0 means the whole report.
+  claim before io.with_stdout(_) { ranking_text returned _ }
+  claim if result == 0 { ranking_text never failed }
+  claim if result == 0 {
+    every ranking_text(_) returned text { io.printed() == text.bytes }
+  }
+
+  claim never uses Stdout except [io.with_stdout, cli.read, cli.report]
+
   options = cli.read<Options>("draw-shot") catch e { return cli.report(e) }
   text = ranking_text(options) catch e {
     return match e {

@@ -62,6 +62,14 @@ test "a missing file or a wrong option exits with 2" with scenarios {
   })
 }
 
+test "a stones file that isn't UTF-8 isn't ranked" with scenarios {
+  with_stones("", () => {
+    write_file("stones", concat(["team,stone,pin,a,b\nA,1,5,,\n", [0xc5], "re,1,5,,\n"]))
+    result = run_command("rules stones")
+    expect result.exit_code == 2 and result.stdout == ""
+  })
+}
+
 test "a reader that goes away ends the tool with 141" with scenarios {
   with_stones("A,1,5,,\n", () => {
     process = scenarios.start_command("rules stones")

@@ -15,8 +15,13 @@ type Draft {
 }
 
 pub fn parse(text: Str) -> Rules {
+  // No mistake is passed over.
+  claim if succeeds { Draft.add never failed }
+
   var draft = Draft {}, problems = List<Problem>()
   for index, line in text.trim_prefix("\u{feff}").lines() {
+    invariant if problems.is_empty() { Draft.add never failed }
+
     (setting, _comment) = line.cut('#')
     draft.add(setting.lower_ascii().words().list()) catch mistake {
       problems.push(Problem { line: index + 1, message: mistake.message })

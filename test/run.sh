@@ -30,6 +30,12 @@ printf 'team,stone,pin,a,b\nItaly,G1,20.1,,\n' > stones
 expect_exit 0 "$PROGRAM" rules stones
 expect_text out '1  Italy  34.30'
 
+# A ranking that couldn't be written isn't a success.
+if [ -w /dev/full ]; then
+  expect_exit 3 sh -c '"$PROGRAM" rules stones > /dev/full'
+  expect_text err 'the output is incomplete'
+fi
+
 echo 'Italy,G2,,70,70' >> stones
 expect_exit 1 "$PROGRAM" rules stones
 expect_text err 'neither position covers the pin'
