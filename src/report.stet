@@ -72,10 +72,17 @@ fn distance_text(distance: Distance, places: Places) -> Text {
   mean_text(Mean { total: distance.units, count: 1 }, places)
 }
 
-// Rounds once, with halves going up.
-fn mean_text(mean: Mean, places: Places) -> Text {
+// Rounds once, with halves going up, and counts in the last place that's printed.
+fn round_mean(mean: Mean, places: Places) -> Int {
+  spec step = mean.count * Int(10).power(12 - places)
+  claim -step < 2 * (result * step - mean.total) <= step
+
   divisor = i128(mean.count) * Int(10).pow(distance_places - places)
-  rounded = Int(mean.total.div_round(divisor, :half_up) else never)
+  Int(mean.total.div_round(divisor, :half_up) else never)
+}
+
+fn mean_text(mean: Mean, places: Places) -> Text {
+  rounded = round_mean(mean, places)
   if places == 0 { return "{rounded}" }
 
   one = Int(10).pow(places)

@@ -1,3 +1,4 @@
+import ./lengths { Number }
 import ./samples { sample_rules }
 import ./stones_file
 import ./tournament
@@ -36,6 +37,10 @@ test "a mean is rounded once, with halves going up" {
   expect mean_text(Mean { total: 2_009_999_999_999, count: 2 }, 2) == "1.00"
   expect mean_text(Mean { total: 9_500_000_000_000, count: 1 }, 0) == "10"
   expect mean_text(Mean { total: 2_000_000_000_000, count: 3 }, 10) == "0.6666666667"
+}
+
+test "a length prints as it was entered, given enough places" (length: Length) {
+  expect Number.read(distance_text(lengths.as_distance(length), each(6, 10))) == length
 }
 
 test "a name can't send the terminal a command" {
