@@ -3,27 +3,31 @@
 
 The model finds a center's coordinates to 60 digits, which the program never does.
 """
+import csv
 import os
 import random
 import re
 import subprocess
-from collections import Counter
+from collections import Counter, namedtuple
 from decimal import ROUND_HALF_UP, Decimal, getcontext
 
 getcontext().prec = 60
-RADIUS, MISS = Decimal("14.2"), Decimal("199.6")
 NOISE = Decimal("1e-40")
 rng = random.Random(1)
 seen = Counter()
+
+# `drops` has a (fewest, most, drops) for each row of the table, and `most` may be None.
+Rules = namedtuple("Rules", "radius miss points drops")
+Stone = namedtuple("Stone", "label distance description")
 
 
 def length(x, y):
     return (x * x + y * y).sqrt()
 
 
-def covering_distances(points, a, b):
-    (ax, ay), (bx, by) = points
-    ra, rb, apart = a + RADIUS, b + RADIUS, length(bx - ax, by - ay)
+def covering_distances(rules, a, b):
+    (ax, ay), (bx, by) = rules.points
+    ra, rb, apart = a + rules.radius, b + rules.radius, length(bx - ax, by - ay)
     ux, uy = (bx - ax) / apart, (by - ay) / apart
     along = (ra * ra - rb * rb + apart * apart) / (2 * apart)
     if abs(along) > ra + NOISE:
@@ -31,87 +35,152 @@ def covering_distances(points, a, b):
     off_squared = ra * ra - along * along
     offs = [0] if off_squared < NOISE else [off_squared.sqrt(), -off_squared.sqrt()]
     distances = [length(ax + along * ux - off * uy, ay + along * uy + off * ux) for off in offs]
-    return [distance for distance in distances if distance <= RADIUS + NOISE]
+    return [distance for distance in distances if distance <= rules.radius + NOISE]
 
 
 def tenths(low, high):
     return Decimal(rng.randint(low * 10, high * 10)) / 10
 
 
-def throw(points, spread):
-    """Returns a stone's cells, and every distance that they could mean."""
+def plain(number):
+    return f"{number.normalize():f}"
+
+
+def throw(rules, spread):
+    """Returns a stone's cells, how they're described, and every distance that they could mean."""
     kind = rng.random()
     if kind < 0.2:
-        return "miss,,", [MISS]
+        return {"pin": "miss"}, "miss", [rules.miss]
     if kind < 0.7:
         edge = tenths(0, rng.choice([1, 180]))
-        return f"{edge},,", [edge + RADIUS]
+        return {"pin": edge}, f"edge {plain(edge)}", [edge + rules.radius]
     x, y = tenths(-spread, spread), tenths(-spread, spread)
-    a, b = (round(abs(length(px - x, py - y) - RADIUS), 1) for px, py in points)
-    return f",{a},{b}", covering_distances(points, a, b)
+    a, b = (round(abs(length(px - x, py - y) - rules.radius), 1) for px, py in rules.points)
+    description = f"triangulated from {plain(a)} and {plain(b)}"
+    return {"a": a, "b": b}, description, covering_distances(rules, a, b)
 
 
-def shown(number):
-    return str((number + NOISE).quantize(Decimal("0.0001"), ROUND_HALF_UP))
+def shown(number, places):
+    return f"{(number + NOISE).quantize(Decimal(10) ** -places, ROUND_HALF_UP):f}"
 
 
-def expected_output(teams):
-    """Returns the first words of each line below the heading."""
-    means, details = {}, {}
+def drops_for(rules, thrown):
+    """Returns None if the table has no row for that many, or would drop them all."""
+    for fewest, most, drops in rules.drops:
+        if fewest <= thrown <= (most or thrown) and drops < thrown:
+            return drops
+
+
+def expected_output(rules, teams, places):
+    """Returns every line, with single spaces between its words."""
+    means, counts, details = {}, {}, {}
     for name, stones in teams.items():
-        drops = 0 if len(stones) < 3 else 1 if len(stones) < 12 else 2
-        counted = sorted(stones, key=lambda stone: stone[1])[: len(stones) - drops]
-        means[name] = sum(distance for _, distance in counted) / len(counted)
-        details[name] = [[], [name]] + [
-            [label, shown(distance), "counted" if (label, distance) in counted else "DROPPED"]
-            for label, distance in stones
-        ]
+        best_first = sorted(stones, key=lambda stone: stone.distance)
+        counted = set(best_first[: len(stones) - drops_for(rules, len(stones))])
+        means[name] = sum(stone.distance for stone in counted) / len(counted)
+        counts[name] = f"{len(counted)} of {len(stones)}"
+        details[name] = ["", name]
+        for stone in stones:
+            status = "counted" if stone in counted else "DROPPED"
+            distance = shown(stone.distance, places)
+            details[name].append(f"{stone.label} {distance} {status} {stone.description}")
+
     ranks = {name: 1 + sum(m < means[name] - NOISE for m in means.values()) for name in teams}
-    seen["tie"] += len(set(ranks.values())) < len(ranks)
+    sharing = Counter(ranks.values())
     order = sorted(teams, key=ranks.get)
-    table = [[str(ranks[name]), name, shown(means[name])] for name in order]
+    table = ["Rank Team Mean Counted"]
+    for above, name in zip([None] + order, order):
+        mean, remark = shown(means[name], places), ""
+        if sharing[ranks[name]] > 1:
+            remark = " tied"
+            seen["tie"] += 1
+        elif above and shown(means[above], places) == mean:
+            remark = f" behind {above} before rounding"
+            seen["looks level"] += 1
+        table.append(f"{ranks[name]} {name} {mean} {counts[name]}{remark}")
     return table + [line for name in order for line in details[name]]
 
 
-def check(points, team_count, stone_count, spread):
-    teams, rows, unresolved = {}, ["team,stone,pin,a,b"], []
+def run_program(rules, rows, places):
+    """The settings and the columns are in a new order each time."""
+    (ax, ay), (bx, by) = rules.points
+    settings = [f"radius {rules.radius}", f"miss {rules.miss}"]
+    settings += [f"point a {ax} {ay}", f"point b {bx} {by}"]
+    for fewest, most, drops in rules.drops:
+        thrown = f"{fewest}+" if not most else fewest if fewest == most else f"{fewest}-{most}"
+        settings.append(f"drop {drops} of {thrown}")
+    with open("rules", "w") as file:
+        file.write("\n".join(rng.sample(settings, len(settings))))
+
+    columns = rng.sample(["team", "stone", "pin", "a", "b", "note"], 6)
+    with open("stones", "w") as file:
+        writer = csv.DictWriter(file, columns)
+        writer.writeheader()
+        writer.writerows(rows)
+    command = [os.environ["PROGRAM"], "rules", "stones", "--places", str(places)]
+    return subprocess.run(command, capture_output=True, text=True)
+
+
+def check(rules, team_count, stone_count, spread, places=4):
+    teams, rows, unresolved = {}, [], []
     for number in range(stone_count):
         name = f"T{rng.randrange(team_count)}"
-        cells, distances = throw(points, spread)
-        rows.append(f"{name},S{number},{cells}")
+        cells, description, distances = throw(rules, spread)
+        written = rng.choice([name, f" {name.lower()} "]) if name in teams else name
+        rows.append({"team": written, "stone": f"S{number}", **cells})
         if len(distances) == 1:
-            teams.setdefault(name, []).append((f"S{number}", distances[0]))
+            teams.setdefault(name, []).append(Stone(f"S{number}", distances[0], description))
         else:
-            unresolved.append((str(len(rows)), "both" if distances else "n"))
+            unresolved.append((str(len(rows) + 1), "both" if distances else "n"))
             seen["both" if distances else "neither"] += 1
 
-    (ax, ay), (bx, by) = points
-    with open("rules", "w") as file:
-        file.write(f"radius {RADIUS}\nmiss {MISS}\npoint a {ax} {ay}\npoint b {bx} {by}\n")
-        file.write("drop 0 of 1-2\ndrop 1 of 3-11\ndrop 2 of 12+\n")
-    with open("stones", "w") as file:
-        file.write("\n".join(rows))
-    command = [os.environ["PROGRAM"], "rules", "stones", "--places", "4"]
-    run = subprocess.run(command, capture_output=True, text=True)
-
+    unfit = [name for name, stones in teams.items() if drops_for(rules, len(stones)) is None]
+    run = run_program(rules, rows, places)
     if unresolved:
         assert (run.returncode, run.stdout) == (1, ""), run
         reported = re.findall(r"^stones:(\d+): .* b = [\d.]+: (both|n)", run.stderr, re.MULTILINE)
         assert reported == unresolved, (reported, unresolved)
+    elif unfit:
+        seen["unfit"] += 1
+        assert (run.returncode, run.stdout) == (1, ""), run
+        assert re.findall(r"^rules: (\w+) threw", run.stderr, re.MULTILINE) == unfit, run.stderr
     else:
         seen["ranked"] += 1
         assert (run.returncode, run.stderr) == (0, ""), run.stderr
-        lines = [line.split()[:3] for line in run.stdout.splitlines()[1:]]
-        for line, expected in zip(lines, expected_output(teams), strict=True):
+        lines = [" ".join(line.split()) for line in run.stdout.splitlines()]
+        for line, expected in zip(lines, expected_output(rules, teams, places), strict=True):
             assert line == expected, (line, expected)
 
 
-SQUARE = [(Decimal(0), Decimal(61)), (Decimal(61), Decimal(0))]
+def random_points():
+    return [(tenths(-90, -30), tenths(-60, 60)), (tenths(30, 90), tenths(-60, 60))]
+
+
+def random_drops():
+    """The table sometimes has a gap, or drops all of a team's stones."""
+    starts = [1] + sorted(rng.sample(range(2, 16), 4))
+    ends = [start - 1 for start in starts[1:]] + [None]
+    rows = [(start, end, rng.randint(0, start * 3 // 4)) for start, end in zip(starts, ends)]
+    if rng.random() < 0.2:
+        fewest, _, _ = rows.pop(rng.randrange(len(rows)))
+        rows.append((fewest, fewest, fewest))
+    return rows
+
+
+USUAL = Rules(
+    radius=Decimal("14.2"),
+    miss=Decimal("199.6"),
+    points=[(Decimal(0), Decimal(61)), (Decimal(61), Decimal(0))],
+    drops=[(1, 2, 0), (3, 11, 1), (12, None, 2)],
+)
 for _ in range(150):
-    check(SQUARE, 8, rng.randint(1, 100), rng.choice([9, 11]))
-    anywhere = [(tenths(-90, -30), tenths(-60, 60)), (tenths(30, 90), tenths(-60, 60))]
-    check(anywhere, 4, rng.randint(1, 20), 10)
-assert all(seen[case] > 0 for case in ["ranked", "tie", "both", "neither"]), seen
+    check(USUAL, 8, rng.randint(1, 100), rng.choice([9, 11]))
+    check(USUAL._replace(points=random_points()), 4, rng.randint(1, 20), 10)
+    points = rng.choice([USUAL.points, random_points()])
+    unusual = Rules(tenths(8, 20), tenths(0, 300), points, random_drops())
+    check(unusual, 8, rng.randint(1, 80), 5, places=rng.randint(0, 8))
+for case in ["ranked", "tie", "looks level", "both", "neither", "unfit"]:
+    assert seen[case] > 0, seen
 
 # Far larger than any real tournament.
-check(SQUARE, 1000, 100_000, 9)
+check(USUAL, 1000, 100_000, 9)
