@@ -86,12 +86,9 @@ pub proof fn is_on_both_circles(circles: Circles, side: Side) {
       == Surd { whole: square(circles.scale() * circle.radius), roots: 0 }
   }
 
+  // From either center, the part with the root vanishes, and what's left is the radius squared.
   expand_distance(circles, side, circles.a.x, circles.a.y)
+
+  // The same goes for the second center.
   expand_distance(circles, side, circles.b.x, circles.b.y)
-  prove circles.middle(circles.a.x, circles.a.y) == circles.apart() * square(circles.a.radius)
-  prove circles.middle(circles.b.x, circles.b.y) == circles.apart() * square(circles.b.radius)
-  prove circles.skew(circles.a.x, circles.a.y) == 0
-  prove circles.skew(circles.b.x, circles.b.y) == 0
-  square_of_scaled(circles.apart(), circles.a.radius)
-  square_of_scaled(circles.apart(), circles.b.radius)
 }

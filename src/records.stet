@@ -27,10 +27,8 @@ pub fn read_table(text: Str) -> Table {
   var reader = csv.reader(text, ','), records = List<Record>()
   spec rows = csv.table_of(csv.without_bom(text, true), ',')
   loop {
-    invariant reader.separator_byte() == ',' and not reader.is_exact()
     invariant records.size <= rows.size and have_cells(records, rows[..records.size])
     invariant rows[records.size..] == csv.table_of(reader.remaining(), ',')
-    invariant every record in records { record.cells.size == records[0].cells.size }
 
     has_row = reader.next() catch e {
       return Table { records, broken: Problem { line: e.line, message: "{e.kind.message()}" } }

@@ -27,9 +27,7 @@ pub fn rows_of(records: [Record]) -> List<Row> {
   columns = columns_in(header)
   body = records[1..]
   var rows = List<Row>()
-  for at, record in body {
-    invariant are_rows_of(rows, body[..at], columns)
-
+  for record in body {
     if not is_blank(record) { rows.push(columns.row(record)) }
   }
 

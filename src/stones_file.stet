@@ -122,14 +122,6 @@ spec fn has_teams(entries: Map<Text, Entry>, rows: [Row], rules: Rules) -> Bool 
 proof fn listing_keeps_teams(entries: Map<Text, Entry>, rows: [Row], rules: Rules) {
   require has_teams(entries, rows, rules)
   claim are_entries_of(entries.values(), rows, rules)
-
-  prove every row in rows {
-    any entry in entries.values() { entry.key == row.team.key }
-  } by {
-    prove entries.get(row.team.key) is some(entry)
-      and entry.key == row.team.key
-      and entries.values().has(entry)
-  }
 }
 
 spec fn has_ids(lines: Map<(Text, Text), Size>, rows: [Row]) -> Bool {

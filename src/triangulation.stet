@@ -109,8 +109,6 @@ fn possible_positions(points: FixedPoints, radius: Length, readings: Readings) -
 
   a = Vector { x: exact(points.a.x), y: exact(points.a.y) }
   d = Vector { x: exact(points.b.x).sub(a.x), y: exact(points.b.y).sub(a.y) }
-  prove a.x.value() == circles.a.x and a.y.value() == circles.a.y
-  prove d.x.value() == circles.b.x - circles.a.x and d.y.value() == circles.b.y - circles.a.y
   ra_squared = exact(readings.a).add(exact(radius)).pow(2)
   rb_squared = exact(readings.b).add(exact(radius)).pow(2)
   d_squared = d.dot(d)

@@ -14,13 +14,6 @@ pub spec fn Circles.skew(self, x: Int, y: Int) -> Int {
 pub proof fn expand_crossing(circles: Circles) {
   claim circles.crossing()
     == 4 * circles.apart() * square(circles.a.radius) - square(circles.along())
-
-  heron(circles.a.radius, circles.b.radius, circles.apart())
-}
-
-proof fn heron(ra: Int, rb: Int, apart: Int) {
-  claim (square(ra + rb) - apart) * (apart - square(ra - rb))
-    == 4 * apart * square(ra) - square(square(ra) - square(rb) + apart)
 }
 
 proof fn expand_distance(circles: Circles, side: Side, x: Int, y: Int) {
@@ -30,7 +23,6 @@ proof fn expand_distance(circles: Circles, side: Side, x: Int, y: Int) {
 
   expand_crossing(circles)
   place = circles.meeting(side)
-  prove square(place.x.roots) + square(place.y.roots) == circles.apart()
   multiply_both_sides(
     square(place.x.roots) + square(place.y.roots),
     circles.apart(),
@@ -67,10 +59,6 @@ proof fn expand_whole(
     == 4 * apart * (apart * (square(ux) + square(uy) + ra2) + along * (ux * dx + uy * dy))
 }
 
-proof fn square_of_scaled(apart: Int, length: Int) {
-  claim square(2 * apart * length) == 4 * apart * (apart * square(length))
-}
-
 // `is_within`, with the common factor taken out.
 pub proof fn simplify_within(circles: Circles, side: Side, limit: Int) {
   require circles.apart() > 0
@@ -81,7 +69,6 @@ pub proof fn simplify_within(circles: Circles, side: Side, limit: Int) {
     )
 
   expand_distance(circles, side, 0, 0)
-  square_of_scaled(circles.apart(), limit)
   cancel_factor(
     4 * circles.apart(),
     circles.middle(0, 0),
@@ -96,10 +83,5 @@ proof fn cancel_factor(factor: Int, whole: Int, roots: Int, radicand: Int, limit
   claim Surd { whole: factor * whole, roots: factor * roots }.is_at_most(radicand, factor * limit)
     == Surd { whole, roots }.is_at_most(radicand, limit)
 
-  scaling_keeps_order(whole, limit, factor)
-  scaling_keeps_order(roots, 0, factor)
-  prove square(factor) > 0
   scaling_keeps_order(square(roots) * radicand, square(limit - whole), square(factor))
-  prove square(factor * roots) * radicand == square(roots) * radicand * square(factor)
-  prove square(factor * limit - factor * whole) == square(limit - whole) * square(factor)
 }

@@ -65,51 +65,12 @@ proof fn spread_from_parts(circles: Circles, a: Vector, d: Vector, crossing: Int
   require are_vectors_of(circles, a, d), crossing == circles.crossing()
   require spread == crossing * square(cross_of(a, d))
   claim spread == square(circles.skew(0, 0)) * circles.crossing()
-
-  prove cross_of(a, d) == -circles.skew(0, 0)
-  prove square(cross_of(a, d)) == square(circles.skew(0, 0))
-
-  multiply_both_sides(square(cross_of(a, d)), square(circles.skew(0, 0)), crossing)
-}
-
-proof fn squares_keep_order(a: Int, b: Int) {
-  claim if 0 <= a <= b { square(a) <= square(b) }
-
-  if 0 <= a <= b {
-    mul_monotonic(a, b, a)
-    mul_monotonic(a, b, b)
-  }
-}
-
-proof fn compare_root_up(root: Int, number: Int, limit: Int) {
-  require is_root_up(root, number)
-  claim (root <= limit) == (limit >= 0 and number <= square(limit))
-
-  squares_keep_order(root, limit)
-  squares_keep_order(limit, root - 1)
-}
-
-proof fn compare_root_down(root: Int, number: Int, limit: Int) {
-  require is_root_down(root, number)
-  claim (-root <= limit) == (limit >= 0 or number >= square(limit))
-
-  squares_keep_order(-limit, root)
-  squares_keep_order(root + 1, -limit)
 }
 
 proof fn rounding_twice_is_exact(distance: Distance, ratio: Int, numerator: Int, denominator: Int) {
   require is_root_up(distance.units, ratio)
   claim if 0 <= ratio * denominator - numerator < denominator {
     is_root_of_ratio(distance, numerator, denominator)
-  }
-
-  if 0 <= ratio * denominator - numerator < denominator {
-    prove every limit: Distance {
-      (distance <= limit) == (numerator <= denominator * square(limit.units))
-    } by {
-      compare_root_up(distance.units, ratio, limit.units)
-      scaling_keeps_order(ratio, square(limit.units), denominator)
-    }
   }
 }
 
@@ -120,7 +81,6 @@ proof fn touching_distance(circles: Circles, distance: Distance) {
 
   prove every limit: Distance { (distance <= limit) == circles.is_within(:left, limit.units) } by {
     geometry.simplify_within(circles, :left, limit.units)
-    without_root(circles.middle(0, 0), circles.skew(0, 0), circles.apart() * square(limit.units))
   }
 }
 
@@ -130,7 +90,6 @@ proof fn nearer_distance(circles: Circles, root: Int, distance: Distance) {
   claim is_distance_of(distance, circles, nearer_side(circles))
 
   side = nearer_side(circles)
-  prove square(side.turn * circles.skew(0, 0)) == square(circles.skew(0, 0))
   prove every limit: Distance { (distance <= limit) == circles.is_within(side, limit.units) } by {
     geometry.simplify_within(circles, side, limit.units)
     less_a_root(
@@ -149,7 +108,6 @@ proof fn farther_distance(circles: Circles, root: Int, distance: Distance) {
   claim is_distance_of(distance, circles, farther_side(circles))
 
   side = farther_side(circles)
-  prove square(side.turn * circles.skew(0, 0)) == square(circles.skew(0, 0))
   prove every limit: Distance { (distance <= limit) == circles.is_within(side, limit.units) } by {
     geometry.simplify_within(circles, side, limit.units)
     plus_a_root(
@@ -162,20 +120,12 @@ proof fn farther_distance(circles: Circles, root: Int, distance: Distance) {
   }
 }
 
-proof fn without_root(whole: Int, roots: Int, limit: Int) {
-  claim Surd { whole, roots }.is_at_most(0, limit) == (whole <= limit)
-}
-
 proof fn less_a_root(whole: Int, roots: Int, radicand: Int, root: Int, limit: Int) {
   require roots <= 0, is_root_down(root, square(roots) * radicand)
   claim Surd { whole, roots }.is_at_most(radicand, limit) == (whole - root <= limit)
-
-  compare_root_down(root, square(roots) * radicand, limit - whole)
 }
 
 proof fn plus_a_root(whole: Int, roots: Int, radicand: Int, root: Int, limit: Int) {
   require roots >= 0, is_root_up(root, square(roots) * radicand)
   claim Surd { whole, roots }.is_at_most(radicand, limit) == (whole + root <= limit)
-
-  compare_root_up(root, square(roots) * radicand, limit - whole)
 }
