@@ -7,6 +7,9 @@
   move every other, and calling the stone a miss, or assuming that it's dropped, would be a guess.
 - **What if the two possible positions are equally far from the pin?** That happens when the pin is in
   line with the fixed points. If both cover the pin the measurement is reported, as the spec says.
+- **How close is a true tie?** Means less than 0.000000000001 apart don't beat each other, so that
+  rounding a triangulated stone can't break a tie. That also levels two means with no such stone, which
+  can be that close only if a team has over 1,000 stones.
 
 ## Rules that must always hold
 1. A stone is charged its center's distance from the pin, and a miss the official's fixed distance.
@@ -15,6 +18,7 @@
 3. A team loses exactly as many results as the table says, and none that counts is worse than one that
    was dropped.
 4. The team with the smaller mean ranks ahead, even if the two print alike. True ties share a rank.
+   README.md gives the precision.
 5. No stone is lost or counted twice, and no ranking is printed from input that has a mistake in it.
 
 ## Other rules

@@ -61,21 +61,44 @@ A UTF-8 CSV with a row for each stone. The columns may be in any order, and othe
 ## Precision
 
 Means are compared as fractions, never as printed. A triangulated distance is usually irrational, so
-it's carried to twelve decimals, and means that differ by less than 0.000000000001 count as level.
-Whether a position covers the pin is decided exactly.
+it's rounded up to twelve decimals, and one team beats another only if its mean is smaller by
+0.000000000001 or more. A team's rank is one more than the number of teams that beat it. Whether a
+position covers the pin is decided exactly.
 
 ## What's proved and what's tested
 
-Proved:
-- A reading from the pin is charged with the radius added, and a miss at the official's distance.
-- Given the possible positions, a stone is accepted exactly when just one covers the pin, and that one is
-  used. Working out the positions is only tested.
-- A team loses exactly as many stones as its row of the table says. Each of its stones is either counted
-  or dropped, and none that counts is worse than one that's dropped.
-- A team's mean is the exact mean of its counted stones.
-- Every team is ranked once. A team whose mean is smaller by 0.000000000001 or more ranks ahead, and no
-  team ranks behind one whose mean is the same or larger.
+Proved, for any run that doesn't crash:
+- **Distances.** A reading from the pin is charged with the radius added, and a miss at the official's
+  distance.
+- **Triangulation.** A stone is accepted exactly when just one of its possible positions covers the pin.
+  It's charged that position's true distance, rounded up in the twelfth decimal. src/geometry.stet
+  defines the positions, and proves that they fit both readings. That no other position fits is ordinary
+  geometry, and isn't proved.
+- **Stones.** If the stones file is accepted, each row that isn't blank has become exactly one stone, of
+  the team that it names, with the measurement in its own cells and the distance that's due for that.
+  Once the CSV and its header have been read, it's accepted exactly when it has a stone, each stone has a
+  team, a name and one measurement that can be resolved, and none is there twice. Which spellings count
+  as the same name is only tested, and so is accepting a well-formed CSV and header.
+- **Drops.** No two rows of the drop table overlap, and the table turns a row down only for a real
+  overlap. A team loses exactly as many stones as its row says. Each of its stones is either counted or
+  dropped, and none that counts is worse than one that's dropped.
+- **Ranks.** Once both files are read, the tournament is ranked exactly when the table has a row for
+  every team that leaves it a stone. Each team is listed once, in order of rank, with the exact mean of
+  its counted stones. Ranks are as Precision describes, so a team that beats another is ahead of it, and
+  no team is behind one whose mean is the same or larger.
+- **Output.** A report is printed only if every step above succeeded and no line of the rules file was
+  refused. It's made from those standings, and if the command then exits with 0, all of it was written.
+- **Rounding.** A printed mean or distance is rounded to the nearest, with halves going up. Writing out
+  its digits is only tested.
 
-Only tested: the geometry, reading the two files, grouping stones into teams, holding back the ranking
-when there's a problem, and the printed report. test/reference.py compares the built program with a
-separate 60-digit model on random tournaments, one of them with 100,000 stones.
+Checked on every call: the library's square root, which isn't proved. A wrong one would stop the program.
+
+Only tested:
+- that each line of the rules file sets what it says, and that a bad line is refused
+- the report's layout: that each rank, mean, remark and stone is printed in the right place
+- the order of tied teams, and which of several equally bad stones is dropped
+- the wording of problems, and the exit codes other than 0
+- that no input crashes the program
+
+test/reference.py compares the built program's whole report with a separate 60-digit model, on random
+tournaments under random rules, and on one with 100,000 stones.
