@@ -52,7 +52,11 @@ spec fn is_cell(text: Str, record: Record, column: Size) -> Bool {
   column < record.cells.size and text == unicode.trim(record.cells[column])
 }
 
-fn is_blank(record: Record) -> Bool { record.cells.all(cell => unicode.trim(cell).is_empty()) }
+fn is_blank(record: Record) -> Bool {
+  claim result == every cell in record.cells { unicode.trim(cell) == "" }
+
+  record.cells.all(cell => unicode.trim(cell).is_empty())
+}
 
 fn columns_in(header: Record) -> Columns {
   claim if succeeds {
