@@ -31,6 +31,13 @@ test "no kind of space, and no invisible mark, makes a second team or a second s
     == ["f:3: A, G{gap}1: this stone is already on line 2"]
 }
 
+test "a joiner or a direction mark doesn't split a team, or let a stone in twice" {
+  mark = each("\u{200d}", "\u{61c}", "\u{202c}", "\u{fe0f}")
+  expect summary("{header}Italy,1,1,,\nItaly{mark},2,2,,\n") == ["Italy: 15.2 16.2"]
+  expect problems_in("{header}A,1,1,,\nA,1{mark},1,,\n")
+    == ["f:3: A, 1{mark}: this stone is already on line 2"]
+}
+
 test "a name that can't be seen is missing" {
   expect problems_in("{header}{each("\u{200b},1", "A,\u{200b}")},1,,")
     == ["f:2: a row needs both a team and a name for the stone"]
