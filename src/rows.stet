@@ -124,14 +124,19 @@ fn name_in(cell: Str) -> Name {
 
 // Ignores case and spacing, so that a slip in typing doesn't split a team in two.
 fn key(name: Str) -> Text {
-  visible = unicode.split_where(name, is_stray_mark).join("")
-  unicode.name_key(unicode.words(visible).join(" "))
+  unicode.name_key(unicode.words(visible_part(name)).join(" "))
 }
 
-// Marks that come along unseen when text is pasted, or files are joined. Other invisible characters
-// can mean something, as they do in the flags of England and Scotland.
-fn is_stray_mark(c: Char) -> Bool {
-  c is '\u{ad}' | '\u{200b}' | '\u{200e}' | '\u{200f}' | '\u{2060}' | '\u{feff}'
+// Leaves out the marks that come along unseen when text is pasted, or files are joined. The tags
+// after a black flag stay, since they make it the flag of England or Scotland.
+fn visible_part(name: Str) -> Text {
+  var visible = "", is_in_flag = false
+  for c in name.chars {
+    is_in_flag = c == '\u{1f3f4}' or (is_in_flag and c is '\u{e0020}'..='\u{e007e}')
+    if is_in_flag or not unicode.is_default_ignorable(c) { visible.push_char(c) }
+  }
+
+  visible
 }
 
 // The row gives this measurement, and has nothing in the cells for any other.
