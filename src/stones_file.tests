@@ -23,6 +23,11 @@ test "case and spacing don't split a team" {
     == ["Team Åre: 15.2 16.2 17.2"]
 }
 
+test "a Turkish name in capitals is the same team" {
+  expect summary("{header}Türkiye,1,1,,\nTÜRKİYE,2,2,,\nIşık,1,1,,\nIŞIK,2,2,,\n")
+    == ["Türkiye: 15.2 16.2", "Işık: 15.2 16.2"]
+}
+
 test "no kind of space, and no invisible mark, makes a second team or a second stone" {
   gap = each("\t", "\u{2009}", "\u{202f}", "\u{3000}", " \u{200b} ", "\u{feff} ", " \u{200e}")
   expect summary("{header}Team A,1,1,,\nTeam{gap}A,2,2,,\n{gap}Team A,3,3,,\n")
