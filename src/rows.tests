@@ -23,3 +23,18 @@ test "the flags of England and Scotland differ, though only in invisible tags" {
   expect key("Men {england}") != key("Men {scotland}")
   expect key("{england} Men\u{e0067}") == key("{england} Men")
 }
+
+test "every letter is the same in each of its cases" {
+  for letter in chars_with("Cased") {
+    name = "{letter}"
+    for other in [unicode.upper(name), unicode.lower(name), unicode.lower_simple(name)] {
+      expect key(other) == key(name)
+    }
+  }
+}
+
+test "an accent still tells two names apart" {
+  expect key(each("Åre", "Äre")) != key("Are")
+  expect key(each("Ígor", "Ïgor")) != key("Igor")
+  expect key("Żory") != key("Zory")
+}
