@@ -25,8 +25,9 @@
 - A stone whose edge is exactly on the pin covers it.
 - If the two readings allow just one position, on the line through the fixed points, it's used as long
   as it covers the pin.
-- A team's or a stone's name is the same whatever its case, its kinds of space, or stray invisible marks
-  such as a zero-width space. A team is printed as it was first written.
+- A team's or a stone's name is the same whatever its case, its kinds of space, or its invisible
+  characters, apart from those that spell a flag. So ß is ss, and Turkish ı is i, since their capitals
+  are the same. Accents and punctuation count. A team is printed as it was first written.
 - Among equally bad stones, the later ones in the file are dropped.
 - Tied teams are listed in the order in which they first appear.
 - It's a problem, and there's no ranking, if the drop table has no row for a team's number of stones or

@@ -124,7 +124,10 @@ fn name_in(cell: Str) -> Name {
 
 // Ignores case and spacing, so that a slip in typing doesn't split a team in two.
 fn key(name: Str) -> Text {
-  unicode.name_key(unicode.words(visible_part(name)).join(" "))
+  folded = unicode.name_key(unicode.words(visible_part(name)).join(" "))
+
+  // Turkish pairs i with İ and ı with I, and other languages pair i with I, so all four are one.
+  folded.replace("i\u{307}", "i").replace("ı", "i")
 }
 
 // Leaves out the marks that come along unseen when text is pasted, or files are joined. The tags
