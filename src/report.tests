@@ -46,3 +46,9 @@ test "a length prints as it was entered, given enough places" (length: Length) {
 test "a name can't send the terminal a command" {
   expect not report_of("A\u{1b}[2J,\u{1b}[2J,1,,").contains("\u{1b}")
 }
+
+test "a team's heading is its name as the ranking shows it" {
+  lines = report_of("Italy{each("\u{200e}", "\u{200f}", "\u{61c}")},1,5,,").lines()
+  expect lines[1] == "   1  Italy  19.20   1 of 1"
+  expect lines[3] == "Italy"
+}
