@@ -1,5 +1,4 @@
 // Writes the ranking, and then each team's stones. This is the only place that rounds a result.
-import printf
 import unicode
 import ./lengths { Distance, Length, distance_places }
 import ./ranking { Standing }
@@ -11,7 +10,8 @@ pub type Places = Int where 0 <= it <= 10
 pub fn render(standings: [Standing], places: Places) -> Text {
   var text = ranking_table(standings, places)
   for standing in standings {
-    text.add("\n{printf.replace_control_chars(standing.team.name)}\n")
+    // As a table's cell, the name is made safe to print in the same way as in the ranking.
+    text.add("\n{unicode.format_table([[standing.team.name]], [:left])}")
     text.add(stones_table(standing, places))
   }
 
