@@ -80,6 +80,12 @@ test "a pair of stray quotes can't swallow a stone" {
   expect problems_in("{header}\",1,5,,\n\",2,90,,\n") == swallowed
 }
 
+test "stray quotes can't swallow a row that's short, or that follows a bare CR" {
+  rows = each("A,1,5,,,\"\nA,2,90,\"\n", "A,1,5,,,\"\rA,2,90,,,\"\n")
+  expect problems_in("team,stone,pin,a,b,note\n{rows}")
+    == ["f:2: a quoted cell runs on into another row, so look for a stray \" here"]
+}
+
 test "a note may have commas, or several lines" {
   text = "team,stone,pin,a,b,note\nA,1,5,,,\"late,\nredone\"\nA,2,6,,,\"1, 2, 3, 4, 5, 6\"\n"
   expect summary(text) == ["A: 19.2 20.2"]
