@@ -35,5 +35,5 @@
 - Printed numbers are rounded with halves going up.
 - Problems come in stages: those in the rules file, then the stones file, then the drop table's fit. A
   row that isn't valid CSV ends the search of the stones file.
-- A cell with a line break and a whole row's worth of commas is refused, since that's how two stray
-  quotes swallow a stone.
+- A cell with both a line break and a comma is refused if two of its row's lines have two commas or more
+  each, since that's how two stray quotes swallow a stone.

@@ -48,11 +48,23 @@ fn flaw(cells: [Text], width: Size) -> Text? {
     return "a row has a different number of cells than the header"
   }
 
-  // Two stray quotes, such as ditto marks, join their rows into one that's still valid CSV. The
-  // cell between them then has the line break, and a whole row's commas.
-  if cells.any(cell => cell.has('\n') and cell.count(",") >= width - 1) {
+  if joins_rows(cells) {
     return "a quoted cell runs on into another row, so look for a stray \" here"
   }
 
   none
+}
+
+const line_breaks = ascii_set("\r\n")
+
+// A team, a stone and a measurement.
+const fewest_stone_cells = 3
+
+// Two stray quotes, such as ditto marks, join their rows into one that's still valid CSV. The cell
+// between them then has a line break and commas, and each row's line is wide enough for a stone.
+fn joins_rows(cells: [Text]) -> Bool {
+  if not cells.any(cell => cell.find_in(line_breaks) is not none and cell.has(',')) { return false }
+
+  text = cells.join(",")
+  text.split_in(line_breaks).filter(line => line.count(",") + 1 >= fewest_stone_cells).size > 1
 }

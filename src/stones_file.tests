@@ -91,6 +91,10 @@ test "a note may have commas, or several lines" {
   expect summary(text) == ["A: 19.2 20.2"]
 }
 
+test "a note's first line may have any number of commas" {
+  expect summary("team,stone,pin,a,b,note\nA,1,5,,,\"1, 2, 3, 4, 5, 6\nagreed\"\n") == ["A: 19.2"]
+}
+
 test "other columns are ignored even if they share a name, but ours have to be there once" {
   expect summary("note,team,stone,pin,a,b,note,Note\nx,A,1,5,,,y,z\n") == ["A: 19.2"]
   expect problems_in("team,stone,pin,a,b,{each("pin", "PIN")}\nA,1,5,,,6\n")
