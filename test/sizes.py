@@ -1,0 +1,25 @@
+#!/usr/bin/env python3
+"""Runs the built program, $PROGRAM, on stones files that are huge in one way or another.
+
+Each takes a second or two, and would take minutes if the work grew with the square of the size.
+"""
+import os
+import subprocess
+
+SIZE = 200_000
+
+
+def ranks(rows, header="team,stone,pin,a,b"):
+    with open("rules", "w") as file:
+        file.write("radius 14.2\nmiss 199.6\npoint a 0 61\npoint b 61 0\ndrop 0 of 1+\n")
+    with open("stones", "w") as file:
+        file.write("\n".join([header, *rows]))
+    command = [os.environ["PROGRAM"], "rules", "stones"]
+    run = subprocess.run(command, capture_output=True, text=True, check=True, timeout=30)
+    table = run.stdout.split("\n\n")[0].splitlines()[1:]
+    return [(int(line.split()[0]), line.split()[1]) for line in table]
+
+
+# Every team has its own mean, in no particular order.
+scattered = [n * 7919 % SIZE for n in range(SIZE)]
+assert ranks(f"T{n},1,{n},," for n in scattered) == [(n + 1, f"T{n}") for n in range(SIZE)]
