@@ -23,3 +23,14 @@ def ranks(rows, header="team,stone,pin,a,b"):
 # Every team has its own mean, in no particular order.
 scattered = [n * 7919 % SIZE for n in range(SIZE)]
 assert ranks(f"T{n},1,{n},," for n in scattered) == [(n + 1, f"T{n}") for n in range(SIZE)]
+
+# All the teams are tied.
+assert ranks(f"T{n},1,5,," for n in range(SIZE)) == [(1, f"T{n}") for n in range(SIZE)]
+
+# One team has all the stones.
+assert ranks(f"A,{n},{n},," for n in scattered) == [(1, "A")]
+
+# The columns that are ignored, a name or a note.
+assert ranks(["A,1,5,," + "," * SIZE], "team,stone,pin,a,b" + ",x" * SIZE) == [(1, "A")]
+assert ranks(["A," + "é \u200b" * SIZE + ",5,,"]) == [(1, "A")]
+assert ranks(['A,1,5,,,"' + "x,\n" * SIZE + '"'], "team,stone,pin,a,b,note") == [(1, "A")]
