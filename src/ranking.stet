@@ -41,16 +41,54 @@ pub fn rank(teams: [Team]) -> List<Standing> {
     count_ahead_follows_means(teams, a, b)
   }
 
+  best_first = sorted_means(teams)
   teams
-    .map(team => Standing { rank: rank_among(teams, team.mean), team })
+    .map(team => Standing { rank: 1 + count_beating(best_first, team.mean), team })
     .sorted_by(standing => standing.rank)
 }
 
-fn rank_among(teams: [Team], mean: Mean) -> Int {
-  claim result == 1 + count_ahead(teams, mean)
+fn sorted_means(teams: [Team]) -> List<Mean> {
+  claim is_best_first(result)
+  claim every mean: Mean {
+    result.count(other => is_clearly_smaller(other, mean)) == count_ahead(teams, mean)
+  }
 
-  1 + teams.count(other => other.mean.beats(mean))
+  var means = teams.map(team => team.mean)
+  prove every a in means {
+    every b in means {
+      every c in means { are_in_order(a, b, c) }
+    }
+  } by {
+    means_are_ordered(a, b, c)
+  }
+
+  prove is_strict_weak_order(means, (a, b) => is_smaller(a, b))
+  means.sort_with((a, b) => a.is_below(b))
+  means
 }
+
+fn count_beating(best_first: [Mean], mean: Mean) -> Int {
+  proved require is_best_first(best_first)
+  claim result == best_first.count(other => is_clearly_smaller(other, mean))
+
+  prove every a in best_first {
+    every b in best_first { are_in_order(a, b, mean) }
+  } by {
+    means_are_ordered(a, b, mean)
+  }
+
+  count = best_first.partition_point(other => other.beats(mean))
+  prove best_first[..count].all(other => is_clearly_smaller(other, mean))
+  prove not best_first[count..].any(other => is_clearly_smaller(other, mean))
+  proof count_join(
+    best_first[..count],
+    best_first[count..],
+    other => is_clearly_smaller(other, mean),
+  )
+  count
+}
+
+spec fn is_best_first(means: [Mean]) -> Bool { means.sorted((a, b) => is_smaller(a, b)) }
 
 spec fn is_smaller(a: Mean, b: Mean) -> Bool { a.total * b.count < b.total * a.count }
 
@@ -58,6 +96,16 @@ spec fn is_smaller(a: Mean, b: Mean) -> Bool { a.total * b.count < b.total * a.c
 spec fn is_clearly_smaller(a: Mean, b: Mean) -> Bool {
   a.total * b.count + a.count * b.count <= b.total * a.count
 }
+
+// What sorting means needs, and what a binary search of them does.
+spec fn are_in_order(a: Mean, b: Mean, c: Mean) -> Bool {
+  if not is_smaller(a, b) {
+    (if is_smaller(a, c) { is_smaller(b, c) })
+      and (if is_clearly_smaller(a, c) { is_clearly_smaller(b, c) })
+  }
+}
+
+proof fn means_are_ordered(a: Mean, b: Mean, c: Mean) { claim are_in_order(a, b, c) }
 
 spec fn count_ahead(teams: [Team], mean: Mean) -> Int {
   teams.count(other => is_clearly_smaller(other.mean, mean))

@@ -1,4 +1,5 @@
 // Drops a team's worst stones, and takes the mean of the rest.
+import big { Integer }
 import ./lengths { Distance }
 import ./rules { Measurement }
 
@@ -35,6 +36,14 @@ pub fn Scorecard.mean(self) -> Mean {
   for stone in @counted { total += stone.distance.units }
   Mean { total, count: @counted.size }
 }
+
+pub fn Mean.is_below(self, other: Mean) -> Bool {
+  claim result == (@total * other.count < other.total * @count)
+
+  product(@total, other.count).compare(product(other.total, @count)) < 0
+}
+
+fn product(total: i128, count: Size) -> Integer { Integer.from_i128(total).mul_int(count) }
 
 // A triangulated distance is usually irrational, and was rounded up by less than a Distance's last
 // place. So a mean has to be smaller by a whole one of those, or rounding could break a true tie.
