@@ -32,6 +32,36 @@ test "a true tie is told apart from means that only print alike" {
   expect report_of(rows, 3).lines()[3] == "   3  A     24.201   1 of 1"
 }
 
+fn order_of(rows: Str) -> List<Text> {
+  (ranking, _) = report_of(rows).cut_text("\n\n")
+  ranking.lines()[1..].map(line => line.words().list()[..2].join(" "))
+}
+
+test "triangulated stones that differ in the thirteenth decimal aren't tied" {
+  // They're at 2.58551740102353… and 2.58551740102315…
+  expect order_of("A,1,,45.000001,44.999999\nB,1,,45,45") == ["1 B", "2 A"]
+}
+
+test "a third team can't put two close teams in the wrong order" {
+  // After 2.58551740102, the means go on 4655…, 4505… and 3455…
+  a = "A,1,,45.000002,44.999998\n"
+  b = "B,1,,45,45\nB,2,,45,45\nB,3,,45,45\nB,4,,45.000003,44.999997\nB,5,,45.000003,44.999997\n"
+  c = "C,1,,45,45\nC,2,,45,45\nC,3,,45,45\nC,4,,45,45\nC,5,,45.000002,44.999998\n"
+  expect order_of("{a}{b}{c}B,6,miss,,\nC,6,miss,,") == ["1 C", "2 B", "3 A"]
+}
+
+test "a millionth that's shared among a thousand stones still decides" {
+  var rows = "A,odd,5.000001,,\nB,odd,5.000001,,\nB,extra,5,,\n"
+  for stone in 1..1000 { rows.add("A,{stone},5,,\nB,{stone},5,,\n") }
+  for team in ["A", "B"] { rows.add("{team},miss 1,miss,,\n{team},miss 2,miss,,\n") }
+  expect order_of(rows) == ["1 B", "2 A"]
+}
+
+test "a triangulated stone's last printed digit is right" {
+  // It's at 7.80838789014904…
+  expect report_of("A,1,,40,43.6", 10).lines()[1] == "   1  A     7.8083878901   1 of 1"
+}
+
 test "a mean is rounded once, with halves going up" {
   expect mean_text(Mean { total: 2_010_000_000_000, count: 2 }, 2) == "1.01"
   expect mean_text(Mean { total: 2_009_999_999_999, count: 2 }, 2) == "1.00"
