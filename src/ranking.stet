@@ -1,4 +1,5 @@
 // Puts teams in order of their means.
+import ./lengths { distance_units_per_length_unit }
 import ./scorecard { Mean, Scorecard }
 
 pub type Team { pub readonly name: Text, pub readonly card: Scorecard, pub readonly mean: Mean }
@@ -28,6 +29,17 @@ pub spec fn is_ranking(standings: [Standing]) -> Bool {
 spec fn are_fairly_ranked(a: Standing, b: Standing) -> Bool {
   (if is_clearly_smaller(a.team.mean, b.team.mean) { a.rank < b.rank })
     and (if a.rank < b.rank { is_smaller(a.team.mean, b.team.mean) })
+    and if is_unrounded(a.team) and is_unrounded(b.team) {
+      (a.rank < b.rank) == is_smaller(a.team.mean, b.team.mean)
+    }
+}
+
+// Its distances have no more places than a reading, as is so for any that aren't triangulated. No
+// machine could hold more stones than this.
+spec fn is_unrounded(team: Team) -> Bool {
+  team.card.counted.size <= 1_000_000_000_000 and every stone in team.card.counted {
+    stone.distance.units % distance_units_per_length_unit == 0
+  }
 }
 
 // Tied teams share a rank, as in 1, 2, 2, 4, and stay in the order given.

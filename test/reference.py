@@ -60,6 +60,14 @@ def throw(rules, spread):
     return {"a": a, "b": b}, description, covering_distances(rules, a, b)
 
 
+def close_throw(rules, spread):
+    """Like `throw`. With the usual rules, its stones are only about 1e-12 apart."""
+    shift = Decimal(rng.randint(0, spread)) / 1_000_000
+    a, b = 45 + shift, 45 - shift
+    description = f"triangulated from {plain(a)} and {plain(b)}"
+    return {"a": a, "b": b}, description, covering_distances(rules, a, b)
+
+
 def shown(number, places):
     return f"{(number + NOISE).quantize(Decimal(10) ** -places, ROUND_HALF_UP):f}"
 
@@ -121,7 +129,7 @@ def run_program(rules, rows, places):
     return subprocess.run(command, capture_output=True, text=True)
 
 
-def check(rules, team_count, stone_count, spread, places=4):
+def check(rules, team_count, stone_count, spread, places=4, throw=throw):
     teams, rows, unresolved = {}, [], []
     for number in range(stone_count):
         name = f"T{rng.randrange(team_count)}"
@@ -178,7 +186,8 @@ for _ in range(150):
     check(USUAL._replace(points=random_points()), 4, rng.randint(1, 20), 10)
     points = rng.choice([USUAL.points, random_points()])
     unusual = Rules(tenths(8, 20), tenths(0, 300), points, random_drops())
-    check(unusual, 8, rng.randint(1, 80), 5, places=rng.randint(0, 8))
+    check(unusual, 8, rng.randint(1, 80), 5, places=rng.randint(0, 10))
+    check(USUAL, 6, rng.randint(2, 20), 3, places=10, throw=close_throw)
 for case in ["ranked", "tie", "looks level", "both", "neither", "unfit"]:
     assert seen[case] > 0, seen
 
