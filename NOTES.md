@@ -7,9 +7,10 @@
   move every other, and calling the stone a miss, or assuming that it's dropped, would be a guess.
 - **What if the two possible positions are equally far from the pin?** That happens when the pin is in
   line with the fixed points. If both cover the pin the measurement is reported, as the spec says.
-- **How close is a true tie?** Means less than 0.000000000001 apart don't beat each other, so that
-  rounding a triangulated stone can't break a tie. That also levels two means with no such stone, which
-  can be that close only if a team has over 1,000 stones.
+- **Are thirty decimals enough for a triangulated stone?** The spec has means compared unrounded, but
+  these distances are irrational. Means less than 1e-30 apart don't beat each other. It takes readings
+  made up for the purpose to get that close without a true tie. The alternative is to report such a
+  pair, and give no ranking.
 
 ## Rules that must always hold
 1. A stone is charged its center's distance from the pin, and a miss the official's fixed distance.

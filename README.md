@@ -60,10 +60,11 @@ A UTF-8 CSV with a row for each stone. The columns may be in any order, and othe
 
 ## Precision
 
-Means are compared as fractions, never as printed. A triangulated distance is usually irrational, so
-it's rounded up to twelve decimals, and one team beats another only if its mean is smaller by
-0.000000000001 or more. A team's rank is one more than the number of teams that beat it. Whether a
-position covers the pin is decided exactly.
+Means are compared as fractions, never as printed. Between teams with no triangulated stone that counts,
+that's exact. A triangulated distance is usually irrational, so it's rounded up to thirty decimals, and
+one team beats another only if its mean is smaller by 1e-30 or more. A team's rank is one more than the
+number of teams that beat it. So teams whose true means are within 2e-30 may be tied, and if a third is
+that close too, they may be in either order. Whether a position covers the pin is decided exactly.
 
 ## What's proved and what's tested
 
@@ -71,7 +72,7 @@ Proved, for any run that doesn't crash:
 - **Distances.** A reading from the pin is charged with the radius added, and a miss at the official's
   distance.
 - **Triangulation.** A stone is accepted exactly when just one of its possible positions covers the pin.
-  It's charged that position's true distance, rounded up in the twelfth decimal. src/geometry.stet
+  It's charged that position's true distance, rounded up in the thirtieth decimal. src/geometry.stet
   defines the positions, and proves that they fit both readings. That no other position fits is ordinary
   geometry, and isn't proved.
 - **Stones.** If the stones file is accepted, each row that isn't blank has become exactly one stone, of
@@ -85,11 +86,13 @@ Proved, for any run that doesn't crash:
 - **Ranks.** Once both files are read, the tournament is ranked exactly when the table has a row for
   every team that leaves it a stone. Each team is listed once, in order of rank, with the exact mean of
   its counted stones. Ranks are as Precision describes, so a team that beats another is ahead of it, and
-  no team is behind one whose mean is the same or larger.
+  no team is behind one whose mean is the same or larger. Those means are of the distances as charged.
+  Of two teams with no triangulated stone that counts, and up to a trillion stones each, one is ahead
+  exactly when its true mean is smaller.
 - **Output.** A report is printed only if every step above succeeded and no line of the rules file was
   refused. It's made from those standings, and if the command then exits with 0, all of it was written.
-- **Rounding.** A printed mean or distance is rounded to the nearest, with halves going up. Writing out
-  its digits is only tested.
+- **Rounding.** A mean or a distance, as charged, is rounded to the nearest for printing, with halves
+  going up. Writing out its digits is only tested.
 
 Checked on every call: the library's square root, which isn't proved. A wrong one would stop the program.
 
@@ -101,4 +104,5 @@ Only tested:
 - that no input crashes the program
 
 test/reference.py compares the built program's whole report with a separate 60-digit model, on random
-tournaments under random rules, and on one with 100,000 stones.
+tournaments under random rules, on teams that are only 1e-12 apart, and on 100,000 stones. test/sizes.py
+tries files with 200,000 teams, stones or columns.

@@ -3,22 +3,34 @@ import ./problems { Mistake }
 
 pub type Number = Decimal(6)
 
-// What the official enters. The limits are only there so that every Distance fits in 64 bits.
+// What the official enters. The limits are only there so that every Distance fits in 128 bits.
 pub type Coordinate = Number where -1_000_000 <= it <= 1_000_000
 pub type Length = Coordinate where it >= 0
 
-// From the pin to a stone's center. It has twice a Length's places, for triangulated stones.
-pub type Distance = Decimal(12) where 0 <= it <= 4_000_000
+// From the pin to a stone's center, counted in the thirtieth decimal place. A triangulated distance
+// is usually irrational, and this puts its rounding far below anything that decides a rank or is
+// printed.
+pub data Distance { units: i128 }
+  where 0 <= units <= 4_000_000_000_000_000_000_000_000_000_000_000_000
 
-pub const distance_places = 12
-pub const distance_units_per_length_unit = 1_000_000
+Distance is Ordered
 
-pub fn as_distance(length: Length) -> Distance {
-  Distance.units(length.units * distance_units_per_length_unit)
+pub const distance_places = 30
+pub const distance_units_per_length_unit: i128 = 1_000_000_000_000_000_000_000_000
+
+// Counts in a Distance's last place, for claims.
+pub spec fn last_places(number: Coordinate) -> Int {
+  number.units * 1_000_000_000_000_000_000_000_000
 }
 
-expect as_distance(14.2) == 14.2
-expect as_distance(0.000001) == 0.000001
+pub fn as_distance(length: Length) -> Distance {
+  claim result.units == last_places(length)
+
+  Distance { units: i128(length.units) * distance_units_per_length_unit }
+}
+
+expect as_distance(14.2).units == 14_200_000_000_000_000_000_000_000_000_000
+expect as_distance(0.000001).units == 1_000_000_000_000_000_000_000_000
 
 pub fn read_coordinate(text: Str) -> Coordinate {
   number = Number.read(text) else fail not_a_number(text, "-1000000")

@@ -1,9 +1,9 @@
 // Puts teams in order of their means.
 import ./lengths { distance_units_per_length_unit }
-import ./scorecard { Mean, Scorecard }
+import ./scorecard { Mean, Scorecard, Stone }
 
 pub type Team { pub readonly name: Text, pub readonly card: Scorecard, pub readonly mean: Mean }
-  claim @mean.total == @card.counted.sum(stone => stone.distance.units)
+  claim @mean.total.value() == @card.counted.sum(stone => stone.distance.units)
   claim @mean.count == @card.counted.size
 
 pub fn Team.new(name: Str, take card: Scorecard) -> Team {
@@ -51,6 +51,12 @@ pub fn rank(teams: [Team]) -> List<Standing> {
     every b in teams { ranks_follow_means(teams, a.mean, b.mean) }
   } by {
     count_ahead_follows_means(teams, a, b)
+  }
+
+  prove every a in teams {
+    every b in teams { needs_no_margin(a, b) }
+  } by {
+    unrounded_means_are_apart(a, b)
   }
 
   best_first = sorted_means(teams)
@@ -102,11 +108,13 @@ fn count_beating(best_first: [Mean], mean: Mean) -> Int {
 
 spec fn is_best_first(means: [Mean]) -> Bool { means.sorted((a, b) => is_smaller(a, b)) }
 
-spec fn is_smaller(a: Mean, b: Mean) -> Bool { a.total * b.count < b.total * a.count }
+spec fn is_smaller(a: Mean, b: Mean) -> Bool {
+  a.total.value() * b.count < b.total.value() * a.count
+}
 
 // a + 1 <= b, where 1 is a Distance's last place.
 spec fn is_clearly_smaller(a: Mean, b: Mean) -> Bool {
-  a.total * b.count + a.count * b.count <= b.total * a.count
+  a.total.value() * b.count + a.count * b.count <= b.total.value() * a.count
 }
 
 // What sorting means needs, and what a binary search of them does.
@@ -144,4 +152,42 @@ proof fn no_fewer_ahead(teams: [Team], better: Mean, worse: Mean) {
   }
 
   if teams.last() is some(last) { no_fewer_ahead(teams[..teams.size - 1], better, worse) }
+}
+
+spec fn needs_no_margin(a: Team, b: Team) -> Bool {
+  if is_unrounded(a) and is_unrounded(b) and is_smaller(a.mean, b.mean) {
+    is_clearly_smaller(a.mean, b.mean)
+  }
+}
+
+// Two such means that differ at all do so by at least a reading's last place, over both counts.
+proof fn unrounded_means_are_apart(a: Team, b: Team) {
+  claim needs_no_margin(a, b)
+
+  if is_unrounded(a) and is_unrounded(b) {
+    sum_is_unrounded(a.card.counted)
+    sum_is_unrounded(b.card.counted)
+    whole_steps_apart(
+      a.mean.total.value() / distance_units_per_length_unit,
+      a.mean.count,
+      b.mean.total.value() / distance_units_per_length_unit,
+      b.mean.count,
+    )
+  }
+}
+
+proof fn sum_is_unrounded(stones: [Stone]) {
+  require every stone in stones { stone.distance.units % distance_units_per_length_unit == 0 }
+  claim stones.sum(stone => stone.distance.units) % distance_units_per_length_unit == 0
+
+  if stones.size > 0 { sum_is_unrounded(stones[..stones.size - 1]) }
+}
+
+proof fn whole_steps_apart(a: Int, a_count: Int, b: Int, b_count: Int) {
+  require 0 < a_count <= 1_000_000_000_000, 0 < b_count <= 1_000_000_000_000
+
+  spec step = distance_units_per_length_unit
+  claim if step * a * b_count < step * b * a_count {
+    step * a * b_count + a_count * b_count <= step * b * a_count
+  }
 }

@@ -1,8 +1,14 @@
-import ./lengths { Distance }
+import ./lengths { Length, as_distance }
 import ./scorecard { Stone, drop_worst }
 
-fn team(name: Str, distances: [Distance]) -> Team {
-  stones = distances.map(distance => Stone { line: 0, label: "", measurement: :miss, distance })
+fn team(name: Str, distances: [Length]) -> Team {
+  stones = distances.map(distance => Stone {
+    line: 0,
+    label: "",
+    measurement: :miss,
+    distance: as_distance(distance),
+  })
+
   Team(name, drop_worst(stones, 0) else panic("there's a stone"))
 }
 

@@ -1,4 +1,5 @@
 // Writes the ranking, and then each team's stones. This is the only place that rounds a result.
+import big { Integer }
 import unicode
 import ./lengths { Distance, Length, distance_places }
 import ./ranking { Standing }
@@ -69,16 +70,17 @@ fn describe(measurement: Measurement) -> Text {
 fn length_text(length: Length) -> Text { length.text().without_trailing_zeros() }
 
 fn distance_text(distance: Distance, places: Places) -> Text {
-  mean_text(Mean { total: distance.units, count: 1 }, places)
+  mean_text(Mean { total: Integer.from_i128(distance.units), count: 1 }, places)
 }
 
 // Rounds once, with halves going up, and counts in the last place that's printed.
 fn round_mean(mean: Mean, places: Places) -> Int {
-  spec step = mean.count * Int(10).power(12 - places)
-  claim -step < 2 * (result * step - mean.total) <= step
+  spec step = mean.count * Int(10).power(30 - places)
+  claim -step < 2 * (result * step - mean.total.value()) <= step
 
-  divisor = i128(mean.count) * Int(10).pow(distance_places - places)
-  Int(mean.total.div_round(divisor, :half_up) else never)
+  divisor = Integer.from_int(10).pow(distance_places - places).mul_int(mean.count)
+  rounded = mean.total.div_rounded(divisor, :half_up) else never
+  rounded.to_int() else panic("a mean is no larger than a Distance")
 }
 
 fn mean_text(mean: Mean, places: Places) -> Text {

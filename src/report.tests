@@ -1,4 +1,4 @@
-import ./lengths { Number }
+import ./lengths { Number, as_distance }
 import ./samples { sample_rules }
 import ./stones_file
 import ./tournament
@@ -62,15 +62,17 @@ test "a triangulated stone's last printed digit is right" {
   expect report_of("A,1,,40,43.6", 10).lines()[1] == "   1  A     7.8083878901   1 of 1"
 }
 
+fn mean_of(total: i128, count: Size) -> Mean { Mean { total: Integer.from_i128(total), count } }
+
 test "a mean is rounded once, with halves going up" {
-  expect mean_text(Mean { total: 2_010_000_000_000, count: 2 }, 2) == "1.01"
-  expect mean_text(Mean { total: 2_009_999_999_999, count: 2 }, 2) == "1.00"
-  expect mean_text(Mean { total: 9_500_000_000_000, count: 1 }, 0) == "10"
-  expect mean_text(Mean { total: 2_000_000_000_000, count: 3 }, 10) == "0.6666666667"
+  expect mean_text(mean_of(as_distance(2.01).units, 2), 2) == "1.01"
+  expect mean_text(mean_of(as_distance(2.01).units - 1, 2), 2) == "1.00"
+  expect mean_text(mean_of(as_distance(9.5).units, 1), 0) == "10"
+  expect mean_text(mean_of(as_distance(2).units, 3), 10) == "0.6666666667"
 }
 
 test "a length prints as it was entered, given enough places" (length: Length) {
-  expect Number.read(distance_text(lengths.as_distance(length), each(6, 10))) == length
+  expect Number.read(distance_text(as_distance(length), each(6, 10))) == length
 }
 
 test "a name can't send the terminal a command" {

@@ -1,6 +1,6 @@
 // What the official supplies for a tournament, and what follows from it for a stone or a team.
 import ./drop_table { DropTable }
-import ./lengths { Distance, Length, as_distance }
+import ./lengths { Distance, Length, as_distance, last_places }
 import ./triangulation { FixedPoints, Readings, covering_sides, is_triangulated, triangulate }
 
 pub data Rules { radius: Length, miss: Length, points: FixedPoints, drop_table: DropTable }
@@ -10,9 +10,9 @@ pub type Measurement = to_edge(Length) | triangulated(Readings) | miss
 // What a stone with this measurement has to be charged.
 pub spec fn Rules.charges(self, measurement: Measurement, distance: Distance) -> Bool {
   match measurement {
-    :to_edge(edge) => distance.units == (edge.units + @radius.units) * 1_000_000
+    :to_edge(edge) => distance.units == last_places(edge) + last_places(@radius)
     :triangulated(readings) => is_triangulated(distance, @points, @radius, readings)
-    :miss => distance.units == @miss.units * 1_000_000
+    :miss => distance.units == last_places(@miss)
   }
 }
 
@@ -26,12 +26,10 @@ pub fn Rules.distance(self, measurement: Measurement) -> Distance {
   claim succeeds == @can_resolve(measurement)
 
   // A stone that covers the pin is never charged more than one that only touches it.
-  claim if succeeds and measurement is :triangulated(_) {
-    result.units <= @radius.units * 1_000_000
-  }
+  claim if succeeds and measurement is :triangulated(_) { result.units <= last_places(@radius) }
 
   match measurement {
-    :to_edge(edge) => as_distance(edge) + as_distance(@radius)
+    :to_edge(edge) => Distance { units: as_distance(edge).units + as_distance(@radius).units }
     :triangulated(readings) => triangulate(@points, @radius, readings)
     :miss => as_distance(@miss)
   }

@@ -25,28 +25,33 @@ pub fn drop_worst(stones: [Stone], drops: Size) -> Scorecard? {
   Scorecard { counted: best_first[..cut], dropped: best_first[cut..] }
 }
 
-// The fraction total / count, in a Distance's last place.
-pub data Mean { total: i128, count: Size } where total >= 0 and count > 0
+// The fraction total / count, in a Distance's last place. Any list of them adds up to under 192
+// bits.
+pub data Mean { total: Integer, count: Size }
+  where not total.negative and total.magnitude.limbs.size <= 3 and count > 0
 
 pub fn Scorecard.mean(self) -> Mean {
-  claim result.total == @counted.sum(stone => stone.distance.units)
+  claim result.total.value() == @counted.sum(stone => stone.distance.units)
   claim result.count == @counted.size
 
-  var total: i128 = 0
-  for stone in @counted { total += stone.distance.units }
+  var total = Integer.from_int(0)
+  for at, stone in @counted {
+    invariant total.value() == @counted[..at].sum(done => done.distance.units)
+
+    total = total.add(Integer.from_i128(stone.distance.units))
+  }
+
   Mean { total, count: @counted.size }
 }
 
 pub fn Mean.is_below(self, other: Mean) -> Bool {
-  claim result == (@total * other.count < other.total * @count)
+  claim result == (@total.value() * other.count < other.total.value() * @count)
 
-  product(@total, other.count).compare(product(other.total, @count)) < 0
+  @total.mul_int(other.count).compare(other.total.mul_int(@count)) < 0
 }
-
-fn product(total: i128, count: Size) -> Integer { Integer.from_i128(total).mul_int(count) }
 
 // A triangulated distance is usually irrational, and was rounded up by less than a Distance's last
 // place. So a mean has to be smaller by a whole one of those, or rounding could break a true tie.
 pub fn Mean.beats(self, other: Mean) -> Bool {
-  (@total + @count) * other.count <= other.total * @count
+  @total.add_int(@count).mul_int(other.count).compare(other.total.mul_int(@count)) <= 0
 }

@@ -1,21 +1,30 @@
-fn card_of(distances: [Distance], drops: Size) -> Scorecard? {
+import ./lengths { Length, as_distance }
+
+fn stones_at(distances: [Distance]) -> List<Stone> {
   var stones = List<Stone>()
   for line, distance in distances {
     stones.push(Stone { line, label: "", measurement: :miss, distance })
   }
 
-  drop_worst(stones, drops)
+  stones
 }
 
-fn mean_of(distances: [Distance]) -> Mean {
-  (card_of(distances, 0) else panic("there's a stone")).mean()
+fn card_of(lengths: [Length], drops: Size) -> Scorecard? {
+  drop_worst(stones_at(lengths.map(as_distance)), drops)
+}
+
+fn mean_of(lengths: [Length]) -> Mean { (card_of(lengths, 0) else panic("there's a stone")).mean() }
+
+fn mean_of_units(all_units: [i128]) -> Mean {
+  stones = stones_at(all_units.map(units => Distance { units }))
+  (drop_worst(stones, 0) else panic("there's a stone")).mean()
 }
 
 test "the worst stones are dropped, and left out of the mean" {
   card = card_of([30, 199.6, 10, 50], 2) else panic("two are left")
   expect card.counted.map(stone => stone.line) == [2, 0]
   expect card.dropped.map(stone => stone.line) == [3, 1]
-  expect card.mean() == Mean { total: 40_000_000_000_000, count: 2 }
+  expect card.mean() == Mean { total: Integer.from_i128(as_distance(40).units), count: 2 }
 }
 
 test "of several equally bad stones, only the last is dropped" {
@@ -30,13 +39,14 @@ test "there's no scorecard without a stone that counts" {
 
 test "means are compared unrounded, across different numbers of stones" {
   third = mean_of([20, 20, 20.1])
-  expect mean_of([20.033333333332]).beats(third)
-  expect third.beats(mean_of([20.033333333335]))
+  expect mean_of_units([20_033_333_333_333_333_333_333_333_333_332]).beats(third)
+  expect third.beats(mean_of_units([20_033_333_333_333_333_333_333_333_333_335]))
 }
 
 test "one last place is enough to win, and less than that is a tie" {
-  expect mean_of([20]).beats(mean_of([20.000000000001]))
-  expect not mean_of([20]).beats(mean_of([20, 20.000000000001]))
+  twenty = as_distance(20).units
+  expect mean_of([20]).beats(mean_of_units([twenty + 1]))
+  expect not mean_of([20]).beats(mean_of_units([twenty, twenty + 1]))
 }
 
 test "equal means don't beat each other" {
@@ -46,8 +56,8 @@ test "equal means don't beat each other" {
 
 test "rounding a triangulated stone doesn't break a true tie" {
   // 0 + √32 = √8 + √8, though they differ once each is rounded up.
-  first = mean_of([0, 5.656854249493])
-  second = mean_of([2.828427124747, 2.828427124747])
+  first = mean_of_units([0, 5_656_854_249_492_380_195_206_754_896_839])
+  second = mean_of_units([2_828_427_124_746_190_097_603_377_448_420; 2])
   expect first.total != second.total
   expect not first.beats(second) and not second.beats(first)
 }

@@ -1,5 +1,5 @@
 // Reads the stones file, a CSV with one row for each stone thrown. README.md describes it.
-import ./lengths { Distance }
+import ./lengths { Distance, Number, distance_units_per_length_unit }
 import ./problems { Mistake, Problem, Problems, whole_file }
 import ./records { read_table }
 import ./rows { Row, rows_of }
@@ -183,6 +183,8 @@ fn explain(unresolved: Unresolved) -> Text {
 
 // Rounds up, so that a center just beyond the radius doesn't seem to be on it.
 fn rough(distance: Distance) -> Text {
-  rounded = distance.round(4, :ceiling) else panic("a Distance has room to round up")
+  units = distance.units.div_round(distance_units_per_length_unit, :ceiling) else never
+  rounded =
+    Number.units(Int(units)).round(4, :ceiling) else panic("a Distance has room to round up")
   rounded.text().without_trailing_zeros()
 }

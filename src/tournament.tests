@@ -1,11 +1,16 @@
 import ./drop_table { DropRow }
-import ./lengths { Distance }
+import ./lengths { Length, as_distance }
 import ./samples { sample_rules, table_of }
 import ./scorecard { Stone }
 
 fn misses(name: Str, thrown: Size) -> Entry {
-  stones =
-    List.filled_by(thrown, line => Stone { line, label: "", measurement: :miss, distance: 199.6 })
+  stones = List.filled_by(thrown, line => Stone {
+    line,
+    label: "",
+    measurement: :miss,
+    distance: as_distance(199.6),
+  })
+
   Entry { name, key: name, stones }
 }
 
@@ -25,8 +30,14 @@ test "every team that the table can't score is reported" {
   }
 }
 
-fn at_distances(name: Str, distances: [Distance]) -> Entry {
-  stones = distances.map(distance => Stone { line: 0, label: "", measurement: :miss, distance })
+fn at_distances(name: Str, distances: [Length]) -> Entry {
+  stones = distances.map(distance => Stone {
+    line: 0,
+    label: "",
+    measurement: :miss,
+    distance: as_distance(distance),
+  })
+
   Entry { name, key: name, stones }
 }
 

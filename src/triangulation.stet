@@ -6,7 +6,9 @@ part proofs/triangulation
 
 import big { Integer }
 import ./geometry { Circle, Circles, Side, Surd, square }
-import ./lengths { Coordinate, Distance, Length, as_distance, distance_units_per_length_unit }
+import ./lengths {
+  Coordinate, Distance, Length, as_distance, distance_units_per_length_unit, last_places,
+}
 
 // The pin is at (0, 0).
 pub data Point { x: Coordinate, y: Coordinate }
@@ -32,16 +34,16 @@ pub spec fn circles_for(points: FixedPoints, radius: Length, readings: Readings)
 
 spec fn circle_around(point: Point, reading: Length, radius: Length) -> Circle {
   Circle {
-    x: point.x.units * 1_000_000,
-    y: point.y.units * 1_000_000,
-    radius: (reading.units + radius.units) * 1_000_000,
+    x: last_places(point.x),
+    y: last_places(point.y),
+    radius: last_places(reading) + last_places(radius),
   }
 }
 
 // The places where the center could be, from which the stone would cover the pin.
 pub spec fn covering_sides(points: FixedPoints, radius: Length, readings: Readings) -> [Side] {
   circles = circles_for(points, radius, readings)
-  circles.sides().filter(side => circles.is_within(side, radius.units * 1_000_000))
+  circles.sides().filter(side => circles.is_within(side, last_places(radius)))
 }
 
 // It's the smallest Distance that the meeting point is within: its true distance, rounded up.
@@ -160,7 +162,7 @@ fn possible_positions(points: FixedPoints, radius: Length, readings: Readings) -
 
 // Counts in a Distance's last place.
 fn exact(coordinate: Coordinate) -> Integer {
-  Integer.from_int(coordinate.units * distance_units_per_length_unit)
+  Integer.from_i128(i128(coordinate.units) * distance_units_per_length_unit)
 }
 
 type Vector { x: Integer, y: Integer }
@@ -175,8 +177,8 @@ fn distance_up(numerator: Integer, denominator: Integer) -> Distance {
   }
 
   ratio = numerator.div_rounded(denominator, :ceiling) else panic("the fixed points differ")
-  distance =
-    Distance.units(root_up(ratio).to_int() else panic("a center is within reach of a fixed point"))
+  units = root_up(ratio).to_i128() else panic("a center is within reach of a fixed point")
+  distance = Distance { units }
   proof rounding_twice_is_exact(distance, ratio.value(), numerator.value(), denominator.value())
   distance
 }

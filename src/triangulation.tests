@@ -9,36 +9,45 @@ fn fixed(ax: Coordinate, ay: Coordinate, bx: Coordinate, by: Coordinate) -> Fixe
 const whole_points = fixed(-2, 16, 12, 16)
 
 test "the position that covers the pin is chosen, whichever point comes first" {
-  expect triangulate(whole_points, 6, Readings { a: 7, b: 9 }) == 5
-  expect triangulate(fixed(12, 16, -2, 16), 6, Readings { a: 9, b: 7 }) == 5
+  expect triangulate(whole_points, 6, Readings { a: 7, b: 9 }) == as_distance(5)
+  expect triangulate(fixed(12, 16, -2, 16), 6, Readings { a: 9, b: 7 }) == as_distance(5)
 }
 
 test "a stone dead on the pin is at 0" {
-  expect triangulate(fixed(0, 61, 61, 0), 14.2, Readings { a: 46.8, b: 46.8 }) == 0
+  expect triangulate(fixed(0, 61, 61, 0), 14.2, Readings { a: 46.8, b: 46.8 }) == as_distance(0)
 }
 
 test "an edge exactly on the pin covers it, and one a millionth short doesn't" {
-  expect triangulate(whole_points, 5, Readings { a: 8, b: 10 }) == 5
+  expect triangulate(whole_points, 5, Readings { a: 8, b: 10 }) == as_distance(5)
   expect triangulate(whole_points, 4.999999, Readings {
     a: 8.000001,
     b: 10.000001,
-  }) fails :none_covers(5)
+  }) fails Unresolved.none_covers(as_distance(5))
 }
 
 test "readings that two covering positions fit are reported" {
   // The centers are at (0, 11) and (0, -13).
   points = fixed(-35, -1, 35, -1)
-  expect triangulate(points, 13, Readings { a: 24, b: 24 }) fails :both_cover(11, 13)
-  expect triangulate(points, 12, Readings { a: 25, b: 25 }) == 11
+  expect triangulate(points, 13, Readings { a: 24, b: 24 }) fails Unresolved.both_cover(
+    as_distance(11),
+    as_distance(13),
+  )
+  expect triangulate(points, 12, Readings { a: 25, b: 25 }) == as_distance(11)
 }
 
 test "two covering positions are reported even if they are equally far away" {
-  expect triangulate(fixed(-35, 0, 35, 0), 13, Readings { a: 24, b: 24 }) fails :both_cover(12, 12)
+  expect triangulate(fixed(-35, 0, 35, 0), 13, Readings {
+    a: 24,
+    b: 24,
+  }) fails Unresolved.both_cover(as_distance(12), as_distance(12))
 }
 
 test "circles that only touch give one position" {
-  expect triangulate(fixed(-30, 3, 30, 3), 10, Readings { a: 24, b: 16 }) == 5
-  expect triangulate(fixed(-30, 3, 30, 3), 4, Readings { a: 30, b: 22 }) fails :none_covers(5)
+  expect triangulate(fixed(-30, 3, 30, 3), 10, Readings { a: 24, b: 16 }) == as_distance(5)
+  expect triangulate(fixed(-30, 3, 30, 3), 4, Readings {
+    a: 30,
+    b: 22,
+  }) fails Unresolved.none_covers(as_distance(5))
 }
 
 test "circles that are apart, or one inside the other, give no position" {
@@ -46,9 +55,10 @@ test "circles that are apart, or one inside the other, give no position" {
   expect triangulate(whole_points, 6, Readings { a: 1, b: 90 }) fails :no_position
 }
 
-test "an irrational distance is rounded up in the twelfth place" {
-  // The center is at (1, 1), and √2 is 1.41421356237309…
-  expect triangulate(fixed(1, 61, 61, 1), 14.2, Readings { a: 45.8, b: 45.8 }) == 1.414213562374
+test "an irrational distance is rounded up in the thirtieth place" {
+  // The center is at (1, 1), and √2 is 1.414213562373095048801688724209698…
+  expect triangulate(fixed(1, 61, 61, 1), 14.2, Readings { a: 45.8, b: 45.8 }).units
+    == 1_414_213_562_373_095_048_801_688_724_210
 }
 
 test "a root is rounded either way, beside a perfect square of any size" (n: u64, shift: u8) {
@@ -94,7 +104,7 @@ fn measure_and_find(points: FixedPoints, x: F64, y: F64) {
   readings = Readings { a: reading(points.a, x, y), b: reading(points.b, x, y) }
   distance = x.hypot(y)
   if distance <= 14.2 {
-    expect (F64(triangulate(points, 14.2, readings)) - distance).abs() < 0.00001
+    expect (F64(triangulate(points, 14.2, readings).units) / 1e30 - distance).abs() < 0.00001
   } else {
     expect triangulate(points, 14.2, readings) fails :none_covers(_)
   }
