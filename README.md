@@ -89,8 +89,9 @@ Proved, for any run that doesn't crash:
   no team is behind one whose mean is the same or larger. Those means are of the distances as charged.
   Of two teams with no triangulated stone that counts, and up to a trillion stones each, one is ahead
   exactly when its true mean is smaller.
-- **Output.** A report is printed only if every step above succeeded and no line of the rules file was
-  refused. It's made from those standings, and if the command then exits with 0, all of it was written.
+- **Output.** A report is printed only if every step above succeeded, on the whole of the two files that
+  were named, and no line of the rules file was refused. It's made from those standings, and if the
+  command then exits with 0, all of it was written.
 - **Rounding.** A mean or a distance, as charged, is rounded to the nearest for printing, with halves
   going up. Writing out its digits is only tested.
 

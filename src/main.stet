@@ -27,6 +27,19 @@ fn refusal(file: cli.File, problems: Problems) -> Refusal {
 }
 
 fn ranking_text(options: Options) -> Text {
+  // Each reader is given the whole of its own file.
+  claim before rules_file.parse(given) {
+    any io.read_text(path, _) returned text {
+      path.display() == options.rules.path().display() and text == given
+    }
+  }
+
+  claim before stones_file.parse(given, _) {
+    any io.read_text(path, _) returned text {
+      path.display() == options.stones.path().display() and text == given
+    }
+  }
+
   // Each stage is given what the one before it returned, and the report is what comes back.
   claim before stones_file.parse(_, given) {
     last rules_file.parse returned rules and identical(rules, given)
