@@ -7,7 +7,8 @@ import ./rules { Measurement }
 import ./triangulation { Readings }
 
 // As it was written, and the key that it's compared by.
-pub data Name { written: Str, key: Text }
+pub type Name { pub readonly written: Str, pub readonly key: Text }
+  claim @key == key(@written)
 
 // One row's cells, without the spaces around them.
 pub data Row { line: Size, team: Name, stone: Name, pin: Str, a: Str, b: Str }
@@ -102,8 +103,6 @@ fn no_header() -> Problems {
 fn Columns.row(self, record: Record) -> Row {
   from record
   claim is_row_of(result, record, self)
-  claim result.team.key == key(result.team.written)
-    and result.stone.key == key(result.stone.written)
 
   Row {
     line: record.line,
