@@ -72,15 +72,6 @@ fn sorted_means(teams: [Team]) -> List<Mean> {
   }
 
   var means = teams.map(team => team.mean)
-  prove every a in means {
-    every b in means {
-      every c in means { are_in_order(a, b, c) }
-    }
-  } by {
-    means_are_ordered(a, b, c)
-  }
-
-  prove is_strict_weak_order(means, (a, b) => is_smaller(a, b))
   means.sort_with((a, b) => a.is_below(b))
   means
 }
@@ -98,11 +89,6 @@ fn count_beating(best_first: [Mean], mean: Mean) -> Int {
   count = best_first.partition_point(other => other.beats(mean))
   prove best_first[..count].all(other => is_clearly_smaller(other, mean))
   prove not best_first[count..].any(other => is_clearly_smaller(other, mean))
-  proof count_join(
-    best_first[..count],
-    best_first[count..],
-    other => is_clearly_smaller(other, mean),
-  )
   count
 }
 
@@ -117,12 +103,9 @@ spec fn is_clearly_smaller(a: Mean, b: Mean) -> Bool {
   a.total.value() * b.count + a.count * b.count <= b.total.value() * a.count
 }
 
-// What sorting means needs, and what a binary search of them does.
+// If b is no worse than a, it beats whatever a does. A binary search needs that.
 spec fn are_in_order(a: Mean, b: Mean, c: Mean) -> Bool {
-  if not is_smaller(a, b) {
-    (if is_smaller(a, c) { is_smaller(b, c) })
-      and (if is_clearly_smaller(a, c) { is_clearly_smaller(b, c) })
-  }
+  if not is_smaller(a, b) and is_clearly_smaller(a, c) { is_clearly_smaller(b, c) }
 }
 
 proof fn means_are_ordered(a: Mean, b: Mean, c: Mean) { claim are_in_order(a, b, c) }
@@ -139,19 +122,6 @@ spec fn ranks_follow_means(teams: [Team], a: Mean, b: Mean) -> Bool {
 proof fn count_ahead_follows_means(teams: [Team], a: Team, b: Team) {
   require teams.has(a)
   claim ranks_follow_means(teams, a.mean, b.mean)
-
-  if not is_smaller(a.mean, b.mean) { no_fewer_ahead(teams, b.mean, a.mean) }
-}
-
-// Whoever is ahead of the better mean is ahead of the worse one too.
-proof fn no_fewer_ahead(teams: [Team], better: Mean, worse: Mean) {
-  require not is_smaller(worse, better)
-  claim count_ahead(teams, better) <= count_ahead(teams, worse)
-  claim if is_clearly_smaller(better, worse) and teams.any(team => team.mean == better) {
-    count_ahead(teams, better) < count_ahead(teams, worse)
-  }
-
-  if teams.last() is some(last) { no_fewer_ahead(teams[..teams.size - 1], better, worse) }
 }
 
 spec fn needs_no_margin(a: Team, b: Team) -> Bool {

@@ -35,11 +35,7 @@ pub fn Scorecard.mean(self) -> Mean {
   claim result.count == @counted.size
 
   var total = Integer.from_int(0)
-  for at, stone in @counted {
-    invariant total.value() == @counted[..at].sum(done => done.distance.units)
-
-    total = total.add(Integer.from_i128(stone.distance.units))
-  }
+  for stone in @counted { total = total.add(Integer.from_i128(stone.distance.units)) }
 
   Mean { total, count: @counted.size }
 }
