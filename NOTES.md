@@ -2,7 +2,16 @@
 
 ## Open questions
 - **What if a measured stone is farther away than the charge for a miss?** The spec has no cap, so it
-  is charged as measured. Enter a stone that's off the target as `miss`.
+  is charged as measured. Enter a stone that's off the target as `miss`. Nor is the charge checked, so
+  one in the wrong unit, such as 1.996 among centimeters, makes a miss a team's best stone. The
+  alternative is to report a stone that's farther away than a miss.
+- **Should a team with an odd name be queried?** It isn't. A misspelling, a curly apostrophe for a
+  straight one, or a spreadsheet's ditto mark makes a team of its own, which shows in the ranking. The
+  alternative is a list of teams in the rules file.
+- **Should a cell be allowed a line break?** It is, for notes, unless it looks like two rows that stray
+  quotes have joined (see Other rules). That refuses some real notes. It also misses a stray quote that
+  ends one row and is closed in the first cell of the next, if that row is short too. The alternative is
+  to refuse every line break in a cell.
 - **Should one unresolved measurement hold back the whole ranking?** It does. That team's place could
   move every other, and calling the stone a miss, or assuming that it's dropped, would be a guess.
 - **What if the two possible positions are equally far from the pin?** That happens when the pin is in

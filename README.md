@@ -25,7 +25,8 @@ That prints:
 `--places N` prints N decimals in place of 2. Tied teams share a rank, as in 1, 2, 2, 4.
 
 If a measurement can't be resolved, or a file has a mistake, it lists the problems, prints no ranking
-and exits with 1. It exits with 2 for a wrong option or an unreadable file, and 3 if output was lost.
+and exits with 1. It exits with 2 for a wrong option or an unreadable file, 3 if output was lost, and
+141 if a pipe was closed early.
 
 ## The rules file
 
@@ -79,7 +80,8 @@ Proved, for any run that doesn't crash:
   the team that it names, with the measurement in its own cells and the distance that's due for that.
   Once the CSV and its header have been read, it's accepted exactly when it has a stone, each stone has a
   team, a name and one measurement that can be resolved, and none is there twice. Which spellings count
-  as the same name is only tested, and so is accepting a well-formed CSV and header.
+  as the same name is only tested. So is accepting a well-formed CSV and header, and noticing two rows
+  that stray quotes have joined into one.
 - **Drops.** No two rows of the drop table overlap, and the table turns a row down only for a real
   overlap. A team loses exactly as many stones as its row says. Each of its stones is either counted or
   dropped, and none that counts is worse than one that's dropped.
