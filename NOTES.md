@@ -10,7 +10,7 @@
   alternative is a list of teams in the rules file.
 - **Should a cell be allowed a line break?** It is, for notes, unless it looks like two rows that stray
   quotes have joined (see Other rules). That refuses some real notes. It also misses a stray quote that
-  ends one row and is closed in the first cell of the next, if that row is short too. The alternative is
+  ends one row and is closed in the first cell of the next, if both rows are short. The alternative is
   to refuse every line break in a cell.
 - **Should one unresolved measurement hold back the whole ranking?** It does. That team's place could
   move every other, and calling the stone a miss, or assuming that it's dropped, would be a guess.
