@@ -77,3 +77,34 @@ test "a reader that goes away ends the tool with 141" with scenarios {
     expect process.wait_for_exit(1m) == 141
   })
 }
+
+const example_rules = "radius 14.2\nmiss 199.6\n{points_and_drops}"
+const points_and_drops = "point a 0 61\npoint b 61 0\ndrop 1 of 2-11\ndrop 2 of 12+\n"
+
+fn expect_run(rules: Str, stones: Str, expected: CommandResult) {
+  scenarios.run(main, autostart: false, () => {
+    write_file("rules", rules)
+    write_file("stones", stones)
+    expect run_command("rules stones") == expected
+  })
+}
+
+fn one_problem(message: Str) -> CommandResult {
+  refused_with("{message}\ndraw-shot: no ranking, because of 1 problem\n")
+}
+
+test "a miss in meters among centimeters isn't a team's best stone" with scenarios {
+  expect_run(
+    example_rules.replace("199.6", "1.996"),
+    "team,stone,pin,a,b\nA,1,miss,,\nA,2,miss,,\nB,1,10,,\nB,2,5,,\n",
+    one_problem("rules: the charge for a miss, 1.996, has to be more than the radius, 14.2"),
+  )
+}
+
+test "a miss that equals the radius is refused, even if its line comes first" with scenarios {
+  expect_run(
+    "miss 14.2\nradius 14.2\n{points_and_drops}",
+    "team,stone,pin,a,b\nA,1,miss,,\nA,2,,45,50\n",
+    one_problem("rules: the charge for a miss, 14.2, has to be more than the radius, 14.2"),
+  )
+}
