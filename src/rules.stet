@@ -4,6 +4,7 @@ import ./lengths { Distance, Length, as_distance, last_places }
 import ./triangulation { FixedPoints, Readings, covering_sides, is_triangulated, triangulate }
 
 pub data Rules { radius: Length, miss: Length, points: FixedPoints, drop_table: DropTable }
+  where radius < miss
 
 pub type Measurement = to_edge(Length) | triangulated(Readings) | miss
 
@@ -27,6 +28,11 @@ pub fn Rules.distance(self, measurement: Measurement) -> Distance {
 
   // A stone that covers the pin is never charged more than one that only touches it.
   claim if succeeds and measurement is :triangulated(_) { result.units <= last_places(@radius) }
+
+  // A miss is worse than any stone that covers the pin, even with just its edge.
+  claim if succeeds and measurement is :triangulated(_) | :to_edge(0) {
+    result.units < last_places(@miss)
+  }
 
   match measurement {
     :to_edge(edge) => Distance { units: as_distance(edge).units + as_distance(@radius).units }

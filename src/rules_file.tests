@@ -33,6 +33,15 @@ test "settings that contradict each other are refused" {
     == ["f:7: an earlier line already says what to drop of 11 thrown"]
 }
 
+test "a miss is accepted exactly when it's more than the radius" (radius: Length, other: Length) {
+  miss = Length.of(each(other, radius - 0.000001, radius, radius + 0.000001)) else return
+  if radius == 0 { return }
+
+  rest = "point a 0 61\npoint b 61 0\ndrop 0 of 1+"
+  text = each("radius {radius}\nmiss {miss}\n{rest}", "miss {miss}\n{rest}\nradius {radius}")
+  expect problems_in(text).size == if miss > radius { 0 } else { 1 }
+}
+
 test "every bad line is reported" {
   expect problems_in("radius 0\nmiss -1\ndrop x of 3\ndrop 1 of 9-3\ndiameter 28") == [
     "f:1: the radius can't be 0",

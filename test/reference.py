@@ -144,7 +144,12 @@ def check(rules, team_count, stone_count, spread, places=4, throw=throw):
 
     unfit = [name for name, stones in teams.items() if drops_for(rules, len(stones)) is None]
     run = run_program(rules, rows, places)
-    if unresolved:
+    if rules.miss <= rules.radius:
+        seen["small miss"] += 1
+        assert (run.returncode, run.stdout) == (1, ""), run
+        reported = re.findall(r"^rules: .* miss, ([\d.]+), .* radius, ([\d.]+)$", run.stderr, re.M)
+        assert reported == [(plain(rules.miss), plain(rules.radius))], run.stderr
+    elif unresolved:
         assert (run.returncode, run.stdout) == (1, ""), run
         reported = re.findall(r"^stones:(\d+): .* b = [\d.]+: (both|n)", run.stderr, re.MULTILINE)
         assert reported == unresolved, (reported, unresolved)
@@ -188,7 +193,8 @@ for _ in range(150):
     unusual = Rules(tenths(8, 20), tenths(0, 300), points, random_drops())
     check(unusual, 8, rng.randint(1, 80), 5, places=rng.randint(0, 10))
     check(USUAL, 6, rng.randint(2, 20), 3, places=10, throw=close_throw)
-for case in ["ranked", "tie", "looks level", "both", "neither", "unfit"]:
+    check(USUAL._replace(miss=tenths(13, 16)), 2, rng.randint(1, 4), 9)
+for case in ["ranked", "tie", "looks level", "both", "neither", "unfit", "small miss"]:
     assert seen[case] > 0, seen
 
 # Far larger than any real tournament.
