@@ -40,7 +40,7 @@ and exits with 1. It exits with 2 for a wrong option or an unreadable file, 3 if
 
 Every setting is required. A `drop` line is for one number (`8`), a range (`2-11`) or an open range
 (`12+`), and no two may overlap. Use any one unit throughout, with numbers of up to 1,000,000 and six
-decimals.
+decimals. The charge for a miss has to be more than the radius.
 
 ## The stones file
 

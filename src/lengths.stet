@@ -32,6 +32,8 @@ pub fn as_distance(length: Length) -> Distance {
 expect as_distance(14.2).units == 14_200_000_000_000_000_000_000_000_000_000
 expect as_distance(0.000001).units == 1_000_000_000_000_000_000_000_000
 
+pub fn number_text(number: Number) -> Text { number.text().without_trailing_zeros() }
+
 pub fn read_coordinate(text: Str) -> Coordinate {
   number = Number.read(text) else fail not_a_number(text, "-1000000")
   Coordinate.of(number) else fail not_a_number(text, "-1000000")

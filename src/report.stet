@@ -1,7 +1,7 @@
 // Writes the ranking, and then each team's stones. This is the only place that rounds a result.
 import big { Integer }
 import unicode
-import ./lengths { Distance, Length, distance_places }
+import ./lengths { Distance, distance_places, number_text }
 import ./ranking { Standing }
 import ./rules { Measurement }
 import ./scorecard { Mean, Stone }
@@ -60,14 +60,12 @@ fn stone_row(stone: Stone, status: Str, places: Places) -> List<Text> {
 
 fn describe(measurement: Measurement) -> Text {
   match measurement {
-    :to_edge(edge) => "edge {length_text(edge)}"
+    :to_edge(edge) => "edge {number_text(edge)}"
     :triangulated(readings) =>
-      "triangulated from {length_text(readings.a)} and {length_text(readings.b)}"
+      "triangulated from {number_text(readings.a)} and {number_text(readings.b)}"
     :miss => "miss"
   }
 }
-
-fn length_text(length: Length) -> Text { length.text().without_trailing_zeros() }
 
 fn distance_text(distance: Distance, places: Places) -> Text {
   mean_text(Mean { total: Integer.from_i128(distance.units), count: 1 }, places)

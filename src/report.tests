@@ -1,4 +1,4 @@
-import ./lengths { Number, as_distance }
+import ./lengths { Length, Number, as_distance }
 import ./samples { sample_rules }
 import ./stones_file
 import ./tournament

@@ -1,6 +1,6 @@
 // Reads the rules file, which has one setting on each line. README.md describes it.
 import ./drop_table { DropRow, DropTable }
-import ./lengths { Length, read_coordinate, read_length }
+import ./lengths { Length, number_text, read_coordinate, read_length }
 import ./problems { Mistake, Problem, Problems, whole_file }
 import ./rules { Rules }
 import ./triangulation { FixedPoints, Point }
@@ -91,6 +91,12 @@ fn Draft.finish(self) -> Rules {
   b = @b else fail whole_file("there's no 'point b' line")
   if a == b { fail whole_file("points a and b are in the same place") }
   if @drop_table.rows.is_empty() { fail whole_file("there's no 'drop' line") }
+  if miss <= radius {
+    fail whole_file(
+      "the charge for a miss, {number_text(miss)}, "
+        + "has to be more than the radius, {number_text(radius)}"
+    )
+  }
 
   Rules { radius, miss, points: FixedPoints { a, b }, drop_table: @drop_table }
 }

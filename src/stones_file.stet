@@ -1,5 +1,5 @@
 // Reads the stones file, a CSV with one row for each stone thrown. README.md describes it.
-import ./lengths { Distance, Number, distance_units_per_length_unit }
+import ./lengths { Distance, Number, distance_units_per_length_unit, number_text }
 import ./problems { Mistake, Problem, Problems, whole_file }
 import ./records { read_table }
 import ./rows { Row, rows_of }
@@ -186,5 +186,5 @@ fn rough(distance: Distance) -> Text {
   units = distance.units.div_round(distance_units_per_length_unit, :ceiling) else never
   rounded =
     Number.units(Int(units)).round(4, :ceiling) else panic("a Distance has room to round up")
-  rounded.text().without_trailing_zeros()
+  number_text(rounded)
 }
