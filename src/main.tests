@@ -108,3 +108,44 @@ test "a miss that equals the radius is refused, even if its line comes first" wi
     one_problem("rules: the charge for a miss, 14.2, has to be more than the radius, 14.2"),
   )
 }
+
+test "a stone that's farther away than a miss is reported, though it would drop" with scenarios {
+  expect_run(
+    example_rules,
+    "team,stone,pin,a,b\nA,1,500,,\nA,2,miss,,\nA,3,10,,\n",
+    one_problem(
+      "stones:2: A, 1: its distance, 514.2, is more than the charge for a miss, 199.6, "
+        + "so correct the reading or enter 'miss'"
+    ),
+  )
+}
+
+test "a stone a millionth beyond a miss is listed among the other problems" with scenarios {
+  expect_run(
+    example_rules,
+    "team,stone,pin,a,b\nA,1,ten,,\nA,2,20,,\nA,3,185.400001,,\nA,4,,1,1\n",
+    refused_with(
+      "stones:2: A, 1: 'ten' isn't a number from 0 to 1000000 with at most 6 decimals\n"
+        + "stones:4: A, 3: its distance, 199.600001, is more than the charge for a miss, 199.6, "
+        + "so correct the reading or enter 'miss'\n"
+        + "stones:5: A, 4: can't triangulate a = 1, b = 1: no position fits both readings\n"
+        + "draw-shot: no ranking, because of 3 problems\n"
+    ),
+  )
+}
+
+test "a stone exactly as far away as a miss is ranked" with scenarios {
+  stones = "team,stone,pin,a,b\nA,1,185.4,,\nA,2,miss,,\nA,3,10,,\n"
+  expect_run(example_rules, stones, CommandResult {
+    stdout: """
+      Rank  Team    Mean  Counted
+         1  A     111.90   2 of 3
+
+      A
+        1  199.60  counted  edge 185.4
+        2  199.60  DROPPED  miss
+        3   24.20  counted  edge 10
+
+      """,
+  })
+}
