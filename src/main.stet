@@ -56,6 +56,15 @@ fn ranking_text(options: Options) -> Text {
     last tournament.standings returned all and identical(all, ranked) and places == options.places
   }
 
+  // Every stone in the report, whether it counted or not, is fairly charged beside a miss.
+  claim before report.render(ranked, _) {
+    last rules_file.parse returned rules and every standing in ranked {
+      every stone in standing.team.card.counted + standing.team.card.dropped {
+        stone.is_fair_beside_miss(rules)
+      }
+    }
+  }
+
   claim if succeeds { last report.render returned text and text == result }
 
   rules_text = io.read_text(options.rules.path())

@@ -1,10 +1,19 @@
 // Drops a team's worst stones, and takes the mean of the rest.
 import big { Integer }
-import ./lengths { Distance }
-import ./rules { Measurement }
+import ./lengths { Distance, last_places }
+import ./rules { Measurement, Rules }
 
 // `line` is where the stone is in the input.
 pub data Stone { line: Size, label: Text, measurement: Measurement, distance: Distance }
+
+// No stone is worse than a miss, and one that covers the pin, even with just its edge, is better.
+pub spec fn Stone.is_fair_beside_miss(self, rules: Rules) -> Bool {
+  if @measurement is :triangulated(_) | :to_edge(0) {
+    @distance.units < last_places(rules.miss)
+  } else {
+    @distance.units <= last_places(rules.miss)
+  }
+}
 
 pub type Scorecard { pub readonly counted: List<Stone>, pub readonly dropped: List<Stone> }
   claim @counted.size > 0

@@ -33,6 +33,12 @@ pub fn parse(text: Str, rules: Rules) -> List<Entry> {
     result.sum(entry => entry.stones.size) == rows.size
   }
 
+  claim if succeeds {
+    every entry in result {
+      every stone in entry.stones { stone.is_fair_beside_miss(rules) }
+    }
+  }
+
   table = read_table(text)
   if table.records.is_empty() and table.broken is some(problem) { fail Problems { all: [problem] } }
 

@@ -1,3 +1,4 @@
+import ./lengths { Length, as_distance }
 import ./samples { sample_rules }
 import ./triangulation { FixedPoints, Point }
 
@@ -70,6 +71,24 @@ test "every bad row is reported" {
     "f:6: a row needs both a team and a name for the stone",
     "f:7: a row has a different number of cells than the header",
   ]
+}
+
+test "a reading is charged in full up to a miss, and reported beyond it" (
+  radius: Length,
+  limit: Length,
+  other: Length,
+) {
+  miss = Length.of(radius + limit) else return
+  edge = Length.of(each(other, limit - 0.000001, limit, limit + 0.000001)) else return
+  if limit == 0 { return }
+
+  rules = Rules { ..sample_rules, radius, miss }
+  text = "{header}A,1,miss,,\nA,2,{edge},,\n"
+  if edge <= limit {
+    expect parse(text, rules)[0].stones[1].distance == as_distance(edge + rules.radius)
+  } else {
+    expect parse(text, rules) fails Problems { all: [Problem { line: 3, .. }] }
+  }
 }
 
 test "a pair of stray quotes can't swallow a stone" {

@@ -130,17 +130,22 @@ def run_program(rules, rows, places):
 
 
 def check(rules, team_count, stone_count, spread, places=4, throw=throw):
-    teams, rows, unresolved = {}, [], []
+    teams, rows, refused = {}, [], []
     for number in range(stone_count):
         name = f"T{rng.randrange(team_count)}"
         cells, description, distances = throw(rules, spread)
         written = rng.choice([name, f" {name.lower()} "]) if name in teams else name
         rows.append({"team": written, "stone": f"S{number}", **cells})
-        if len(distances) == 1:
-            teams.setdefault(name, []).append(Stone(f"S{number}", distances[0], description))
-        else:
-            unresolved.append((str(len(rows) + 1), "both" if distances else "n"))
+        if len(distances) != 1:
+            refused.append((str(len(rows) + 1), "both" if distances else "n"))
             seen["both" if distances else "neither"] += 1
+        elif distances[0] > rules.miss:
+            distance, miss = plain(distances[0]), plain(rules.miss)
+            excess = f"{distance}, is more than the charge for a miss, {miss},"
+            refused.append((str(len(rows) + 1), excess))
+            seen["too far"] += 1
+        else:
+            teams.setdefault(name, []).append(Stone(f"S{number}", distances[0], description))
 
     unfit = [name for name, stones in teams.items() if drops_for(rules, len(stones)) is None]
     run = run_program(rules, rows, places)
@@ -149,10 +154,11 @@ def check(rules, team_count, stone_count, spread, places=4, throw=throw):
         assert (run.returncode, run.stdout) == (1, ""), run
         reported = re.findall(r"^rules: .* miss, ([\d.]+), .* radius, ([\d.]+)$", run.stderr, re.M)
         assert reported == [(plain(rules.miss), plain(rules.radius))], run.stderr
-    elif unresolved:
+    elif refused:
         assert (run.returncode, run.stdout) == (1, ""), run
-        reported = re.findall(r"^stones:(\d+): .* b = [\d.]+: (both|n)", run.stderr, re.MULTILINE)
-        assert reported == unresolved, (reported, unresolved)
+        problem = r"^stones:(\d+): .* (?:b = [\d.]+:|distance,) (both|n|.* miss, [\d.]+,)"
+        reported = re.findall(problem, run.stderr, re.MULTILINE)
+        assert reported == refused, (reported, refused)
     elif unfit:
         seen["unfit"] += 1
         assert (run.returncode, run.stdout) == (1, ""), run
@@ -190,11 +196,13 @@ for _ in range(150):
     check(USUAL, 8, rng.randint(1, 100), rng.choice([9, 11]))
     check(USUAL._replace(points=random_points()), 4, rng.randint(1, 20), 10)
     points = rng.choice([USUAL.points, random_points()])
-    unusual = Rules(tenths(8, 20), tenths(0, 300), points, random_drops())
-    check(unusual, 8, rng.randint(1, 80), 5, places=rng.randint(0, 10))
+    # Only the larger charge is beyond every stone, so that the tournament is usually ranked.
+    for miss in [tenths(0, 300), tenths(200, 300)]:
+        unusual = Rules(tenths(8, 20), miss, points, random_drops())
+        check(unusual, 8, rng.randint(1, 80), 5, places=rng.randint(0, 10))
     check(USUAL, 6, rng.randint(2, 20), 3, places=10, throw=close_throw)
     check(USUAL._replace(miss=tenths(13, 16)), 2, rng.randint(1, 4), 9)
-for case in ["ranked", "tie", "looks level", "both", "neither", "unfit", "small miss"]:
+for case in ["ranked", "tie", "looks level", "both", "neither", "unfit", "small miss", "too far"]:
     assert seen[case] > 0, seen
 
 # Far larger than any real tournament.
