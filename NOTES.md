@@ -1,9 +1,6 @@
 # Notes
 
 ## Open questions
-- **What if a measured stone is farther away than the charge for a miss?** The spec has no cap, so it
-  is charged as measured. Enter a stone that's off the target as `miss`. The
-  alternative is to report a stone that's farther away than a miss.
 - **Should a team with an odd name be queried?** It isn't. A misspelling, a curly apostrophe for a
   straight one, or a spreadsheet's ditto mark makes a team of its own, which shows in the ranking. The
   alternative is a list of teams in the rules file.
@@ -29,7 +26,8 @@
 4. The team with the smaller mean ranks ahead, even if the two print alike. True ties share a rank.
    README.md gives the precision.
 5. No stone is lost or counted twice, and no ranking is printed from input that has a mistake in it.
-6. In any ranking that's printed, a miss is charged more than any stone that covers the pin.
+6. In any ranking that's printed, no stone is charged more than a miss, and a miss is charged more than
+   any stone that covers the pin.
 
 ## Other rules
 - A stone whose edge is exactly on the pin covers it.

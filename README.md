@@ -59,6 +59,10 @@ A UTF-8 CSV with a row for each stone. The columns may be in any order, and othe
 - For a stone that covers the pin, leave `pin` empty. `a` and `b` are the readings from the fixed points
   to its nearest edge.
 
+A stone whose distance, with the radius added, is more than the charge for a miss is a problem, even if
+it would have been dropped. It's never capped, so correct the reading or enter `miss`. A wrong charge
+that is above the radius and every stone can't be noticed.
+
 ## Precision
 
 Means are compared as fractions, never as printed. Between teams with no triangulated stone that counts,
@@ -79,9 +83,11 @@ Proved, for any run that doesn't crash:
 - **Stones.** If the stones file is accepted, each row that isn't blank has become exactly one stone, of
   the team that it names, with the measurement in its own cells and the distance that's due for that.
   Once the CSV and its header have been read, it's accepted exactly when it has a stone, each stone has a
-  team, a name and one measurement that can be resolved, and none is there twice. Which spellings count
-  as the same name is only tested. So is accepting a well-formed CSV and header, and noticing two rows
-  that stray quotes have joined into one.
+  team, a name and one measurement that can be resolved and is no farther than a miss, and none is there
+  twice. Which spellings count as the same name is only tested. So is accepting a well-formed CSV and
+  header, and noticing two rows that stray quotes have joined into one.
+- **Misses.** In a report, no stone is charged more than a miss, whether it counted or not, and one that
+  covers the pin is charged less.
 - **Drops.** No two rows of the drop table overlap, and the table turns a row down only for a real
   overlap. A team loses exactly as many stones as its row says. Each of its stones is either counted or
   dropped, and none that counts is worse than one that's dropped.

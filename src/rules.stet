@@ -22,6 +22,11 @@ pub spec fn Rules.can_resolve(self, measurement: Measurement) -> Bool {
   if measurement is :triangulated(readings) { covering_sides(@points, @radius, readings).size == 1 }
 }
 
+// A stone that would be charged more than a miss is off the target, so its reading is a slip.
+pub spec fn Rules.is_too_far(self, measurement: Measurement) -> Bool {
+  measurement is :to_edge(edge) and last_places(edge) + last_places(@radius) > last_places(@miss)
+}
+
 pub fn Rules.distance(self, measurement: Measurement) -> Distance {
   claim if succeeds { @charges(measurement, result) }
   claim succeeds == @can_resolve(measurement)

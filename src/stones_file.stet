@@ -1,5 +1,5 @@
 // Reads the stones file, a CSV with one row for each stone thrown. README.md describes it.
-import ./lengths { Distance, Number, distance_units_per_length_unit, number_text }
+import ./lengths { Distance, Number, as_distance, distance_units_per_length_unit, number_text }
 import ./problems { Mistake, Problem, Problems, whole_file }
 import ./records { read_table }
 import ./rows { Row, rows_of }
@@ -51,7 +51,8 @@ pub fn parse(text: Str, rules: Rules) -> List<Entry> {
   sheet.entries.values()
 }
 
-// Every row has its names and a measurement that can be resolved, and no stone is there twice.
+// Every row has its names and a measurement that can be resolved and isn't too far away, and no
+// stone is there twice.
 spec fn are_sound(rows: [Row], rules: Rules) -> Bool {
   every i in 0..rows.size {
     is_named(rows[i])
@@ -64,7 +65,9 @@ spec fn is_named(row: Row) -> Bool { row.team.key != "" and row.stone.key != "" 
 spec fn stone_id(row: Row) -> (Text, Text) { (row.team.key, row.stone.key) }
 
 spec fn is_measured(row: Row, rules: Rules) -> Bool {
-  any measurement: Measurement { row.says(measurement) and rules.can_resolve(measurement) }
+  any measurement: Measurement {
+    row.says(measurement) and rules.can_resolve(measurement) and not rules.is_too_far(measurement)
+  }
 }
 
 // Each team has one entry, and each row is one stone of its own team.
@@ -94,6 +97,7 @@ spec fn is_stone_of(stone: Stone, row: Row, rules: Rules) -> Bool {
     and stone.label == row.stone.written
     and row.says(stone.measurement)
     and rules.charges(stone.measurement, stone.distance)
+    and stone.is_fair_beside_miss(rules)
 }
 
 fn read_rows(rows: [Row], rules: Rules) -> Sheet {
@@ -174,6 +178,13 @@ fn measure(row: Row, rules: Rules) -> Stone {
     fail Mistake { message: "can't triangulate a = {row.a}, b = {row.b}: {explain(unresolved)}" }
   }
 
+  if distance > as_distance(rules.miss) {
+    fail Mistake {
+      message: "its distance, {rough(distance, 6)}, is more than the charge for a miss, "
+        + "{number_text(rules.miss)}, so correct the reading or enter 'miss'",
+    }
+  }
+
   Stone { line: row.line, label: row.stone.written, measurement, distance }
 }
 
@@ -187,10 +198,11 @@ fn explain(unresolved: Unresolved) -> Text {
   }
 }
 
-// Rounds up, so that a center just beyond the radius doesn't seem to be on it.
-fn rough(distance: Distance) -> Text {
+// Rounds up, so that a center just beyond the radius doesn't seem to be on it. Six places are
+// exact for a stone that was measured from the pin.
+fn rough(distance: Distance, places: Int = 4) -> Text {
   units = distance.units.div_round(distance_units_per_length_unit, :ceiling) else never
   rounded =
-    Number.units(Int(units)).round(4, :ceiling) else panic("a Distance has room to round up")
+    Number.units(Int(units)).round(places, :ceiling) else panic("a Distance has room to round up")
   number_text(rounded)
 }

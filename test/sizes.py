@@ -11,7 +11,7 @@ SIZE = 200_000
 
 def ranks(rows, header="team,stone,pin,a,b"):
     with open("rules", "w") as file:
-        file.write("radius 14.2\nmiss 199.6\npoint a 0 61\npoint b 61 0\ndrop 0 of 1+\n")
+        file.write("radius 14.2\nmiss 1000000\npoint a 0 61\npoint b 61 0\ndrop 0 of 1+\n")
     with open("stones", "w") as file:
         file.write("\n".join([header, *rows]))
     command = [os.environ["PROGRAM"], "rules", "stones"]
