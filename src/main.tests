@@ -149,3 +149,34 @@ test "a stone exactly as far away as a miss is ranked" with scenarios {
       """,
   })
 }
+
+test "stray quotes that look like a note of two lines can't lose a stone" with scenarios {
+  stones = each(
+    "team,stone,pin,a,b,note,sheet,judge\nA,1,10,,,,,\nA,2,20,,,\"\n\",3,30\n",
+    "team,stone,pin,a,b,note\nA,1,10,,,\nA,2,20,,,\"wet ice\nmeasured again\"\n",
+  )
+
+  expect_run(
+    example_rules,
+    stones,
+    one_problem(
+      "stones:3: a cell has a line break, so look for a stray quote, or put the note on one line"
+    ),
+  )
+}
+
+test "a quoted note on one line is accepted, and so are CRLF line ends" with scenarios {
+  note = `"wet ice, ""slow"", measured again"`
+  stones = "team,stone,pin,a,b,note\r\nA,1,10,,,{note}\r\nA,2,20,,,\r\n"
+  expect_run(example_rules, stones, CommandResult {
+    stdout: """
+      Rank  Team   Mean  Counted
+         1  A     24.20   1 of 2
+
+      A
+        1  24.20  counted  edge 10
+        2  34.20  DROPPED  edge 20
+
+      """,
+  })
+}
