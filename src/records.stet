@@ -24,6 +24,11 @@ pub fn read_table(text: Str) -> Table {
   claim if result.broken is none { are_records_of(result.records, text) }
   claim every record in result.records { record.cells.size == result.records[0].cells.size }
 
+  // No record runs on into the next line, where it could swallow a stone.
+  claim every record in result.records {
+    every cell in record.cells { not cell.has('\n') and not cell.has('\r') }
+  }
+
   var reader = csv.reader(text, ','), records = List<Record>()
   spec rows = csv.table_of(csv.without_bom(text, true), ',')
   loop {

@@ -13,12 +13,33 @@ test "stray quotes never join two lines that could each be a stone" {
 
   for first in lines {
     for second in lines {
-      // With no comma between the quotes, it's just how a note of two lines is written.
-      if first.ends_with("\"") and second.starts_with("\"") { continue }
-
       text = "{header}\n{first}{line_end}{second}\n"
       expect (text, read_table(text).broken?.line else 0) == (text, 2)
     }
+  }
+}
+
+// Every text of this size that's made of the characters that matter to a CSV.
+fn texts_of_size(size: Int) -> List<Text> {
+  if size <= 0 { return [""] }
+  texts_of_size(size - 1).flat_map(start => ["x", ",", "\"", "\n", "\r"].map(end => start + end))
+}
+
+test "in any text that's accepted, each line that isn't empty is exactly one record" {
+  header = each("", "h,h\n")
+  for body in texts_of_size(each(0..=7)) {
+    text = header + body
+    table = read_table(text)
+    if table.broken is not none { continue }
+
+    var by_line = List<Record>()
+    for index, line in text.lines() {
+      if line == "" { continue }
+      rows = csv.rows(line, ',') catch _ { panic("each line is a row by itself") }
+      by_line.push(Record { line: index + 1, cells: rows[0] })
+    }
+
+    expect (text, table.records) == (text, by_line)
   }
 }
 

@@ -105,6 +105,20 @@ test "stray quotes can't swallow a row that's short, or that follows a bare CR" 
     == ["f:2: a quoted cell runs on into another row, so look for a stray \" here"]
 }
 
+test "each line of an accepted file is one stone, unless its cells are blank" {
+  columns = "team,stone,pin,a,b,note{each("", ",sheet,judge")}"
+  starts = ["A,", "\"A\",", "\",", "A\","]
+  ends = [",5,,,", ",5,,,\"", ",5,,,\"x", ",5,,,x\"", ",5,,,\"x,\"\"\"", ",5", ",5,\""]
+  between = each("\n", "\r\n", "\n\n", "\n, ,,,,\"\"\n")
+  first = "{starts[each(0..4)]}1{ends[each(0..7)]}"
+  for second in starts.flat_map(start => ends.map(end => "{start}2{end}")) {
+    text = "{columns}\n{first}{between}{second}"
+    entries = parse(text, sample_rules) catch _ { continue }
+    stones = entries.flat_map(entry => entry.stones.map(stone => (stone.line, stone.label)))
+    expect (text, stones) == (text, [(2, "1"), (2 + between.count("\n"), "2")])
+  }
+}
+
 test "a note may have commas, or several lines" {
   text = "team,stone,pin,a,b,note\nA,1,5,,,\"late,\nredone\"\nA,2,6,,,\"1, 2, 3, 4, 5, 6\"\n"
   expect summary(text) == ["A: 19.2 20.2"]
