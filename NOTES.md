@@ -4,10 +4,6 @@
 - **Should a team with an odd name be queried?** It isn't. A misspelling, a curly apostrophe for a
   straight one, or a spreadsheet's ditto mark makes a team of its own, which shows in the ranking. The
   alternative is a list of teams in the rules file.
-- **Should a cell be allowed a line break?** It is, for notes, unless it looks like two rows that stray
-  quotes have joined (see Other rules). That refuses some real notes. It also misses a stray quote that
-  ends one row and is closed in the first cell of the next, if both rows are short. The alternative is
-  to refuse every line break in a cell.
 - **Should one unresolved measurement hold back the whole ranking?** It does. That team's place could
   move every other, and calling the stone a miss, or assuming that it's dropped, would be a guess.
 - **What if the two possible positions are equally far from the pin?** That happens when the pin is in
@@ -28,6 +24,8 @@
 5. No stone is lost or counted twice, and no ranking is printed from input that has a mistake in it.
 6. In any ranking that's printed, no stone is charged more than a miss, and a miss is charged more than
    any stone that covers the pin.
+7. If the stones file is accepted, each line below the header is exactly one stone, unless all its cells
+   are blank.
 
 ## Other rules
 - A stone whose edge is exactly on the pin covers it.
@@ -42,6 +40,6 @@
   would drop them all, if the radius is 0, if the fixed points coincide, or if there are no stones.
 - Printed numbers are rounded with halves going up.
 - Problems come in stages: those in the rules file, then the stones file, then the drop table's fit. A
-  row that isn't valid CSV ends the search of the stones file.
-- A cell with both a line break and a comma is refused if two of its row's lines have two commas or more
-  each, since that's how two stray quotes swallow a stone.
+  row that isn't valid CSV, or has a line break in a cell, ends the search of the stones file.
+- A quote that's never closed, or a bare CR outside quotes, is reported as invalid CSV, and not as a
+  line break in a cell.

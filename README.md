@@ -59,6 +59,10 @@ A UTF-8 CSV with a row for each stone. The columns may be in any order, and othe
 - For a stone that covers the pin, leave `pin` empty. `a` and `b` are the readings from the fixed points
   to its nearest edge.
 
+No cell may hold a line break, even in the header or a column that's ignored, since that's how two stray
+quotes swallow a stone. So a real note of two lines is refused too. A quoted cell on one line may have
+commas and doubled quotes, and lines may end in LF or CRLF.
+
 A stone whose distance, with the radius added, is more than the charge for a miss is a problem, even if
 it would have been dropped. It's never capped, so correct the reading or enter `miss`. A wrong charge
 that is above the radius and every stone can't be noticed.
@@ -85,7 +89,9 @@ Proved, for any run that doesn't crash:
   Once the CSV and its header have been read, it's accepted exactly when it has a stone, each stone has a
   team, a name and one measurement that can be resolved and is no farther than a miss, and none is there
   twice. Which spellings count as the same name is only tested. So is accepting a well-formed CSV and
-  header, and noticing two rows that stray quotes have joined into one.
+  header.
+- **Lines.** No cell of an accepted stones file holds a line break. That each line is therefore one row,
+  by the CSV library's reading, is only tested.
 - **Misses.** In a report, no stone is charged more than a miss, whether it counted or not, and one that
   covers the pin is charged less.
 - **Drops.** No two rows of the drop table overlap, and the table turns a row down only for a real

@@ -36,6 +36,12 @@ pub fn read_table(text: Str) -> Table {
     invariant rows[records.size..] == csv.table_of(reader.remaining(), ',')
 
     has_row = reader.next() catch e {
+      // A stray quote may be closed by a good one lines later, where the CSV then seems to be
+      // wrong.
+      if has_line_break(reader.row) {
+        return Table { records, broken: Problem { line: reader.line, message: line_break_message } }
+      }
+
       return Table { records, broken: Problem { line: e.line, message: "{e.kind.message()}" } }
     }
 
@@ -49,12 +55,9 @@ pub fn read_table(text: Str) -> Table {
 }
 
 fn flaw(cells: [Text], width: Size) -> Text? {
+  if has_line_break(cells) { return line_break_message }
   if cells.size != width {
     return "a row has a different number of cells than the header"
-  }
-
-  if joins_rows(cells) {
-    return "a quoted cell runs on into another row, so look for a stray \" here"
   }
 
   none
@@ -62,14 +65,11 @@ fn flaw(cells: [Text], width: Size) -> Text? {
 
 const line_breaks = ascii_set("\r\n")
 
-// A team, a stone and a measurement.
-const fewest_stone_cells = 3
+const line_break_message =
+  "a cell has a line break, so look for a stray quote, or put the note on one line"
 
-// Two stray quotes, such as ditto marks, join their rows into one that's still valid CSV. The cell
-// between them then has a line break and commas, and each row's line is wide enough for a stone.
-fn joins_rows(cells: [Text]) -> Bool {
-  if not cells.any(cell => cell.find_in(line_breaks) is not none and cell.has(',')) { return false }
-
-  text = cells.join(",")
-  text.split_in(line_breaks).filter(line => line.count(",") + 1 >= fewest_stone_cells).size > 1
+// Two stray quotes, such as ditto marks, join their rows into one that's still valid CSV. Nothing
+// tells that from a note of two lines, so neither is allowed.
+fn has_line_break(cells: [Text]) -> Bool {
+  cells.any(cell => cell.find_in(line_breaks) is not none)
 }

@@ -43,8 +43,24 @@ test "in any text that's accepted, each line that isn't empty is exactly one rec
   }
 }
 
-test "a note of two lines with no comma may be in any column" {
-  row = line_with_quote(7, each(0..7)).replace("\"", "\"late\nredone\"")
-  table = read_table("h,h,h,h,h,h,h\n{row}\n")
-  expect table.broken is none and table.records.size == 2
+test "a line break is refused in any column of any row, on the line where the row starts" {
+  cell = "\"late{each("\n", "\r\n", "\r")}redone\""
+  row = line_with_quote(7, each(0..7)).replace("\"", cell)
+  (above, line) = each(("", 1), ("h,h,h,h,h,h,h\n\n", 3), ("h,h\nx,x\n", 3))
+  expect read_table("{above}{row}\n").broken == Problem { line, message: line_break_message }
+}
+
+test "a stray quote is reported on its own line, though a later note's quote closes it" {
+  expect read_table("h,h\nx,\"\nx,x\nx,\"late\"\n").broken
+    == Problem { line: 2, message: line_break_message }
+}
+
+test "other invalid CSV keeps its own message" {
+  (row, message) = each(
+    ("x,\"\nx,x", "a quote isn't closed"),
+    ("x,5\"", "an unquoted cell contains a quote"),
+    ("x,x\rx,x", "a CR isn't followed by an LF"),
+  )
+
+  expect read_table("h,h\n{row}\n").broken == Problem { line: 2, message }
 }

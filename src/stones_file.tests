@@ -3,6 +3,7 @@ import ./samples { sample_rules }
 import ./triangulation { FixedPoints, Point }
 
 const header = "team,stone,pin,a,b\n"
+const line_break = "a cell has a line break, so look for a stray quote, or put the note on one line"
 
 fn summary(text: Str) -> List<Text> {
   parse(text, sample_rules)
@@ -92,17 +93,14 @@ test "a reading is charged in full up to a miss, and reported beyond it" (
 }
 
 test "a pair of stray quotes can't swallow a stone" {
-  swallowed: List<Text> = [
-    "f:2: a quoted cell runs on into another row, so look for a stray \" here",
-  ]
+  swallowed: List<Text> = ["f:2: {line_break}"]
   expect problems_in("team,stone,pin,a,b,note\nA,1,5,,,\"\nA,2,90,,,\"\n") == swallowed
   expect problems_in("{header}\",1,5,,\n\",2,90,,\n") == swallowed
 }
 
 test "stray quotes can't swallow a row that's short, or that follows a bare CR" {
   rows = each("A,1,5,,,\"\nA,2,90,\"\n", "A,1,5,,,\"\rA,2,90,,,\"\n")
-  expect problems_in("team,stone,pin,a,b,note\n{rows}")
-    == ["f:2: a quoted cell runs on into another row, so look for a stray \" here"]
+  expect problems_in("team,stone,pin,a,b,note\n{rows}") == ["f:2: {line_break}"]
 }
 
 test "each line of an accepted file is one stone, unless its cells are blank" {
@@ -119,13 +117,18 @@ test "each line of an accepted file is one stone, unless its cells are blank" {
   }
 }
 
-test "a note may have commas, or several lines" {
-  text = "team,stone,pin,a,b,note\nA,1,5,,,\"late,\nredone\"\nA,2,6,,,\"1, 2, 3, 4, 5, 6\"\n"
-  expect summary(text) == ["A: 19.2 20.2"]
+test "a note may have any number of commas" {
+  expect summary("team,stone,pin,a,b,note\nA,1,5,,,\"1, 2, 3, 4, 5, 6\"\n") == ["A: 19.2"]
 }
 
-test "a note's first line may have any number of commas" {
-  expect summary("team,stone,pin,a,b,note\nA,1,5,,,\"1, 2, 3, 4, 5, 6\nagreed\"\n") == ["A: 19.2"]
+test "a note of two lines is refused, and ends the search" {
+  note = each("late,\nredone", "1, 2, 3, 4, 5, 6\nagreed")
+  expect problems_in("team,stone,pin,a,b,note\n,1,5,,,\nA,2,5,,,\"{note}\"\n,3,5,,,\n")
+    == ["f:2: a row needs both a team and a name for the stone", "f:3: {line_break}"]
+}
+
+test "the header can't have a line break either" {
+  expect problems_in("team,stone,pin,a,b,\"judge's\nnote\"\nA,1,5,,,\n") == ["f:1: {line_break}"]
 }
 
 test "other columns are ignored even if they share a name, but ours have to be there once" {
