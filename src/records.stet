@@ -36,8 +36,8 @@ pub fn read_table(text: Str) -> Table {
     invariant rows[records.size..] == csv.table_of(reader.remaining(), ',')
 
     has_row = reader.next() catch e {
-      // A stray quote may be closed by a good one lines later, where the CSV then seems to be
-      // wrong.
+      // A good note's quote can close a stray one from lines above, and so be blamed for it. The
+      // reader still has the row's first line, and the cells that it got through.
       if has_line_break(reader.row) {
         return Table { records, broken: Problem { line: reader.line, message: line_break_message } }
       }
