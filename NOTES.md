@@ -15,7 +15,12 @@ None.
 6. In any ranking that's printed, no stone is charged more than a miss, and a miss is charged more than
    any stone that covers the pin.
 7. If the stones file is accepted, each line below the header is exactly one stone, unless all its cells
-   are blank.
+   are blank. In the same way, each line of an accepted games file is exactly one game.
+8. Each game gives exactly one win and one loss, and every team is placed once in its pool, and once in
+   any overall table.
+9. A later step never overturns an earlier one: nobody is placed behind a team of their pool with fewer
+   wins, and where just two are level on wins and losses, whoever won more of their meetings is ahead.
+10. No team's place depends on the order of the rows in either file.
 
 ## Other rules
 - A stone whose edge is exactly on the pin covers it.
@@ -23,17 +28,26 @@ None.
 - Two positions that cover the pin are reported even when they're equally far from it.
 - If the two readings allow just one position, on the line through the fixed points, it's used as long
   as it covers the pin.
-- A team's or a stone's name is the same whatever its case, its kinds of space, or its invisible
-  characters, apart from those that spell a flag. So ß is ss, and Turkish ı is i, since their capitals
-  are the same. Accents and punctuation count. A team is printed as it was first written.
-- A name that's spelt differently in any other way is a different team, and isn't queried.
+- The name of a team, a stone, a game or a pool is the same whatever its case, its kinds of space, or its
+  invisible characters, apart from those that spell a flag. So ß is ss, and Turkish ı is i, since their
+  capitals are the same. Accents and punctuation count. A team is printed as it was first written in the
+  stones file, and a pool as it was first written in the games file.
+- A name that's spelt differently in any other way is a different team. It's queried only with
+  `--games`, if it's in just one of the two files.
 - Among equally bad stones, the later ones in the file are dropped.
-- Tied teams are listed in the order in which they first appear.
+- Teams that share a rank are listed in the order in which they first appear in the stones file, and
+  teams that share a place in the ranking's order.
 - It's a problem, and there's no ranking, if the drop table has no row for a team's number of stones or
   would drop them all, if the radius is 0, if the fixed points coincide, or if there are no stones.
 - Printed numbers are rounded with halves going up.
-- Problems come in stages: those in the rules file, then the stones file, then the drop table's fit. A
-  row that isn't valid CSV, or has a line break in a cell, ends the search of the stones file.
-- A row of the stones file is reported for just one problem, the first that's found.
+- Problems come in stages: those in the rules file, then the stones file, the games file, those two
+  together, and the drop table's fit. A row that isn't valid CSV, or has a line break in a cell, ends the
+  search of its file. An unreadable file comes before them all.
+- A row of the stones or the games file is reported for just one problem, the first that's found.
+- A team's pool is the first that one of its rows names. Each row that names another is a problem.
+- Between the two files, teams with no games are listed first, then teams with no stones, and then teams
+  with the wrong number of stones, which is a problem of the stones file as a whole.
+- `stones N per game` checks a team's total, dropped stones and misses included. A stone's name isn't
+  matched with a game's. Like the numbers in a `drop` line, N can't be more than 2^56.
 - A quote that's never closed, or a bare CR outside quotes, is reported as invalid CSV, and not as a
   line break in a cell.
