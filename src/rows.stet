@@ -1,14 +1,11 @@
 // Finds the stones file's columns by name, and reads what each row says.
 import unicode
+import ./cells { Name, column_named, is_blank, is_cell, key, name_in }
 import ./lengths { Length, Number, read_length }
-import ./problems { Mistake, Problem, Problems, whole_file }
+import ./problems { Mistake, Problems, whole_file }
 import ./records { Record }
 import ./rules { Measurement }
 import ./triangulation { Readings }
-
-// As it was written, and the key that it's compared by.
-pub type Name { pub readonly written: Str, pub readonly key: Text }
-  claim @key == key(@written)
 
 // One row's cells, without the spaces around them.
 pub data Row { line: Size, team: Name, stone: Name, pin: Str, a: Str, b: Str }
@@ -49,16 +46,6 @@ spec fn is_row_of(row: Row, record: Record, columns: Columns) -> Bool {
     and is_cell(row.b, record, columns.b)
 }
 
-spec fn is_cell(text: Str, record: Record, column: Size) -> Bool {
-  column < record.cells.size and text == unicode.trim(record.cells[column])
-}
-
-fn is_blank(record: Record) -> Bool {
-  claim result == every cell in record.cells { unicode.trim(cell) == "" }
-
-  record.cells.all(cell => unicode.trim(cell).is_empty())
-}
-
 fn columns_in(header: Record) -> Columns {
   claim if succeeds {
     every (column, name) in [
@@ -86,14 +73,7 @@ fn find_column(header: Record, name: Str) -> Size {
     result < header.cells.size and key(header.cells[result]) == name
   }
 
-  names = header.cells.map(cell => key(cell))
-  if names.count(other => other == name) > 1 {
-    fail Problems {
-      all: [Problem { line: header.line, message: "two columns have the same name" }],
-    }
-  }
-
-  names.find_where(other => other == name) else fail no_header()
+  column_named(header, name) else fail no_header()
 }
 
 fn no_header() -> Problems {
@@ -112,33 +92,6 @@ fn Columns.row(self, record: Record) -> Row {
     a: unicode.trim(record.cells[@a]),
     b: unicode.trim(record.cells[@b]),
   }
-}
-
-fn name_in(cell: Str) -> Name {
-  from cell
-
-  written = unicode.trim(cell)
-  Name { written, key: key(written) }
-}
-
-// Ignores case and spacing, so that a slip in typing doesn't split a team in two.
-fn key(name: Str) -> Text {
-  folded = unicode.name_key(unicode.words(visible_part(name)).join(" "))
-
-  // Turkish pairs i with İ and ı with I, and other languages pair i with I, so all four are one.
-  folded.replace("i\u{307}", "i").replace("ı", "i")
-}
-
-// Leaves out the marks that come along unseen when text is pasted, or files are joined. The tags
-// after a black flag stay, since they make it the flag of England or Scotland.
-fn visible_part(name: Str) -> Text {
-  var visible = "", is_in_flag = false
-  for c in name.chars {
-    is_in_flag = c == '\u{1f3f4}' or (is_in_flag and c is '\u{e0020}'..='\u{e007e}')
-    if is_in_flag or not unicode.is_default_ignorable(c) { visible.push_char(c) }
-  }
-
-  visible
 }
 
 // The row gives this measurement, and has nothing in the cells for any other.
