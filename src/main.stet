@@ -1,9 +1,10 @@
-// draw-shot RULES STONES
+// draw-shot RULES STONES [--games FILE]
 //
-// Reads the official's two files, and prints either the ranking or what's wrong with them.
+// Reads the official's files, and prints either the ranking or what's wrong with them.
 import cli
 import io
 import printf
+import ./games_file
 import ./problems { Problems }
 import ./report { Places }
 import ./rules_file
@@ -14,10 +15,13 @@ import ./tournament
 data Options {
   rules: cli.File,     // the radius, fixed points, charge for a miss and drop table
   stones: cli.File,    // a CSV with the columns team,stone,pin,a,b
+  games: cli.File?,    // a CSV with the columns game,winner,loser and perhaps pool, for standings
   places: Places = 2,  // decimal places to print, which never affect the ranking
 }
 
-Options is cli.Cli { rules as "RULES", stones as "STONES", places as "--places N" }
+Options is cli.Cli {
+  rules as "RULES", stones as "STONES", games as "--games FILE", places as "--places N"
+}
 
 // The input was read, but can't be ranked.
 data Refusal { messages: List<Text> }
@@ -69,8 +73,14 @@ fn ranking_text(options: Options) -> Text {
 
   rules_text = io.read_text(options.rules.path())
   stones_text = io.read_text(options.stones.path())
+  games = if options.games is some(file) { some((file, io.read_text(file.path()))) } else { none }
+
   rules = rules_file.parse(rules_text) catch e { fail refusal(options.rules, e) }
   entries = stones_file.parse(stones_text, rules) catch e { fail refusal(options.stones, e) }
+  if games is some((file, text)) {
+    _ = games_file.parse(text) catch e { fail refusal(file, e) }
+  }
+
   standings = tournament.standings(entries, rules) catch e { fail refusal(options.rules, e) }
   report.render(standings, options.places)
 }

@@ -180,3 +180,42 @@ test "a quoted note on one line is accepted, and so are CRLF line ends" with sce
       """,
   })
 }
+
+const rules_for_games = """
+  radius 14.2
+  miss 199.6
+  point a 0 61
+  point b 61 0
+  drop 0 of 1
+  drop 1 of 2+
+
+  """
+
+fn expect_with_games(rules: Str, stones: Str, games: Str, expected: CommandResult, more: Str = "") {
+  scenarios.run(main, autostart: false, () => {
+    write_file("rules", rules)
+    write_file("stones", "team,stone,pin,a,b\n{stones}")
+    write_file("games", games)
+    expect run_command("rules stones{more} --games games") == expected
+  })
+}
+
+test "a game that's entered twice is reported against the games file" with scenarios {
+  expect_with_games(
+    rules_for_games,
+    "A,1,10,,\nB,1,20,,\nC,1,30,,\n",
+    "game,winner,loser\n1,A,B\n2,B,C\n1,A,B\n",
+    one_problem("games:4: A already has a game named 1, on line 2"),
+  )
+}
+
+test "an unreadable games file exits with 2, even if another file has a problem" with scenarios {
+  with_stones(each("A,1,5,,\n", "A,1,five,,\n"), () => {
+    expect run_command("rules stones --games x")
+      == CommandResult { exit_code: 2, stderr: "draw-shot: \"x\": no such file or folder\n" }
+
+    write_file("games", concat(["game,winner,loser\n1,A,", [0xc5], "re\n"]))
+    result = run_command("rules stones --games games")
+    expect result.exit_code == 2 and result.stdout == ""
+  })
+}
