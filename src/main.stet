@@ -4,6 +4,7 @@
 import cli
 import io
 import printf
+import ./cross_check
 import ./games_file
 import ./problems { Problems }
 import ./report { Places }
@@ -78,7 +79,12 @@ fn ranking_text(options: Options) -> Text {
   rules = rules_file.parse(rules_text) catch e { fail refusal(options.rules, e) }
   entries = stones_file.parse(stones_text, rules) catch e { fail refusal(options.stones, e) }
   if games is some((file, text)) {
-    _ = games_file.parse(text) catch e { fail refusal(file, e) }
+    results = games_file.parse(text) catch e { fail refusal(file, e) }
+    cross_check.check(entries, results) catch e {
+      fail Refusal {
+        messages: e.stones.describe(options.stones.text()) + e.games.describe(file.text()),
+      }
+    }
   }
 
   standings = tournament.standings(entries, rules) catch e { fail refusal(options.rules, e) }

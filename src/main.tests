@@ -219,3 +219,27 @@ test "an unreadable games file exits with 2, even if another file has a problem"
     expect result.exit_code == 2 and result.stdout == ""
   })
 }
+
+test "a misspelt team is noticed" with scenarios {
+  expect_with_games(
+    rules_for_games,
+    "Sweden,1,10,,\nSweden,2,20,,\nSwedn,1,30,,\nItaly,1,15,,\nItaly,2,25,,\nItaly,3,35,,\n",
+    "game,winner,loser\n1,Sweden,Italy\n",
+    one_problem("stones:4: Swedn has stones, but isn't in the games file"),
+  )
+}
+
+test "problems come in stages, with the games' before the drop table's fit" with scenarios {
+  (stones, games, problem) = each(
+    ("A,1,5,,\nB,,5,,\n", "1,A,A\n", "stones:3: a row needs both a team and a name for the stone"),
+    ("A,1,5,,\nB,1,5,,\n", "1,A,A\n", "games:2: A can't play itself"),
+    ("A,1,5,,\n", "1,A,B\n", "games:2: B has games, but isn't in the stones file"),
+    (
+      "A,1,5,,\nB,1,5,,\nB,2,5,,\n",
+      "1,A,B\n",
+      "rules: A threw 1, and the drop table has no row for that number",
+    ),
+  )
+
+  expect_with_games(example_rules, stones, "game,winner,loser\n{games}", one_problem(problem))
+}
