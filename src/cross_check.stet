@@ -1,16 +1,27 @@
 // Checks the stones file and the games file against each other.
 import ./games_file { Results }
 import ./problems { Problem, Problems }
+import ./rules { Rules }
 import ./stones_file { Entry }
 
-// The problems, by the file that they're reported against.
-pub data Mismatch { stones: Problems, games: Problems }
+// `without_stones` has lines of the games file, and the others are problems of the stones file.
+pub data Mismatch { without_games: Problems, without_stones: Problems, miscounted: Problems }
 
-pub fn check(entries: [Entry], results: Results) {
-  in_stones = without_games(entries, results)
-  in_games = without_stones(entries, results)
-  if not (in_stones.is_empty() and in_games.is_empty()) {
-    fail Mismatch { stones: Problems { all: in_stones }, games: Problems { all: in_games } }
+pub fn Mismatch.describe(self, stones_name: Str, games_name: Str) -> List<Text> {
+  @without_games.describe(stones_name)
+    + @without_stones.describe(games_name)
+    + @miscounted.describe(stones_name)
+}
+
+pub fn check(entries: [Entry], results: Results, rules: Rules) {
+  found = Mismatch {
+    without_games: Problems { all: without_games(entries, results) },
+    without_stones: Problems { all: without_stones(entries, results) },
+    miscounted: Problems { all: miscounted(entries, results, rules) },
+  }
+
+  if found.without_games.all.size + found.without_stones.all.size + found.miscounted.all.size > 0 {
+    fail found
   }
 }
 
@@ -33,6 +44,22 @@ fn without_stones(entries: [Entry], results: Results) -> List<Problem> {
     if not with_stones.has(team) {
       message = "{tally.name} has games, but isn't in the stones file"
       problems.push(Problem { line: tally.line, message })
+    }
+  }
+
+  problems
+}
+
+fn miscounted(entries: [Entry], results: Results, rules: Rules) -> List<Problem> {
+  per_game = rules.stones_per_game else return []
+  var problems = List<Problem>()
+  for entry in entries {
+    tally = results.teams.get(entry.key) else continue
+    due = i128(per_game) * i128(tally.played())
+    if entry.stones.size != due {
+      message = "{entry.name} has {entry.stones.size.with_noun("stone", "stones")} "
+        + "for {tally.played().with_noun("game", "games")}, and should have {due}"
+      problems.push(Problem { line: none, message })
     }
   }
 

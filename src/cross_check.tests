@@ -2,10 +2,11 @@ import ./games_file
 import ./samples { sample_rules }
 import ./stones_file
 
-fn problems_in(stones: Str, games: Str) -> List<Text> {
+fn problems_in(stones: Str, games: Str, stones_per_game: Size? = none) -> List<Text> {
   entries = stones_file.parse("team,stone,pin,a,b\n{stones}", sample_rules)
   results = games_file.parse("game,winner,loser\n{games}")
-  check(entries, results) catch e { return e.stones.describe("s") + e.games.describe("g") }
+  rules = Rules { ..sample_rules, stones_per_game }
+  check(entries, results, rules) catch e { return e.describe("s", "g") }
   []
 }
 
@@ -25,4 +26,28 @@ test "each team that's in only one file is named once, at its first line there" 
 
 test "a team that only lost needs stones too" {
   expect problems_in("A,1,5,,\n", "1,A,B\n") == ["g:2: B has games, but isn't in the stones file"]
+}
+
+test "a team needs exactly its stones for each game, whether it won or lost" {
+  stones = "A,1,5,,\nA,2,miss,,\nB,1,5,,\nC,1,5,,\nC,2,5,,\nC,3,5,,\n"
+  games = "1,A,B\n2,B,C\n3,C,A\n"
+  expect problems_in(stones, games) == []
+  expect problems_in(stones, games, 1) == [
+    "s: B has 1 stone for 2 games, and should have 2",
+    "s: C has 3 stones for 2 games, and should have 2",
+  ]
+}
+
+test "a team that's in only one file isn't also miscounted" {
+  expect problems_in("A,1,5,,\nX,1,5,,\n", "1,A,B\n", 2) == [
+    "s:3: X has stones, but isn't in the games file",
+    "g:2: B has games, but isn't in the stones file",
+    "s: A has 1 stone for 1 game, and should have 2",
+  ]
+}
+
+test "the largest number of stones for each game doesn't overflow" {
+  games = List.filled_by(1000, game => "{game},A,B").join("\n")
+  expect problems_in("A,1,5,,\nB,1,5,,\n", games, 1 << 56)[0]
+    == "s: A has 1 stone for 1,000 games, and should have 72057594037927936000"
 }

@@ -9,6 +9,7 @@ import ./records { read_table }
 pub data Tally { name: Text, line: Size, pool: Text, beaten: List<Text>, lost: Size }
 
 pub fn Tally.won(self) -> Size { @beaten.size }
+pub fn Tally.played(self) -> Int { @won() + @lost }
 
 // Both are by their keys, in order of first appearance. `pools` has each name as first written.
 pub data Results { teams: Map<Text, Tally>, pools: Map<Text, Text> }

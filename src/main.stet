@@ -80,10 +80,8 @@ fn ranking_text(options: Options) -> Text {
   entries = stones_file.parse(stones_text, rules) catch e { fail refusal(options.stones, e) }
   if games is some((file, text)) {
     results = games_file.parse(text) catch e { fail refusal(file, e) }
-    cross_check.check(entries, results) catch e {
-      fail Refusal {
-        messages: e.stones.describe(options.stones.text()) + e.games.describe(file.text()),
-      }
+    cross_check.check(entries, results, rules) catch e {
+      fail Refusal { messages: e.describe(options.stones.text(), file.text()) }
     }
   }
 

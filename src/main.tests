@@ -243,3 +243,21 @@ test "problems come in stages, with the games' before the drop table's fit" with
 
   expect_with_games(example_rules, stones, "game,winner,loser\n{games}", one_problem(problem))
 }
+
+test "a missing stone is noticed" with scenarios {
+  expect_with_games(
+    "{rules_for_games}stones 2 per game\n",
+    "Sweden,1,10,,\nSweden,2,20,,\nSweden,3,30,,\nSweden,4,40,,\n"
+      + "Italy,1,15,,\nItaly,2,25,,\nItaly,3,35,,\n",
+    "game,winner,loser\n1,Sweden,Italy\n2,Italy,Sweden\n",
+    one_problem("stones: Italy has 3 stones for 2 games, and should have 4"),
+  )
+}
+
+test "without a games file, the number of stones for each game has no effect" with scenarios {
+  with_stones("A,1,5,,\n", () => {
+    before = run_command("rules stones")
+    write_file("rules", "{sample_rules_text}\nstones 2 per game\n")
+    expect before.exit_code == 0 and run_command("rules stones") == before
+  })
+}

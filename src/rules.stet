@@ -3,8 +3,13 @@ import ./drop_table { DropTable }
 import ./lengths { Distance, Length, as_distance, last_places }
 import ./triangulation { FixedPoints, Readings, covering_sides, is_triangulated, triangulate }
 
-pub data Rules { radius: Length, miss: Length, points: FixedPoints, drop_table: DropTable }
-  where radius < miss
+pub data Rules {
+  radius: Length,
+  miss: Length,
+  points: FixedPoints,
+  drop_table: DropTable,
+  stones_per_game: Size? = none,
+} where radius < miss
 
 pub type Measurement = to_edge(Length) | triangulated(Readings) | miss
 

@@ -12,6 +12,7 @@ type Draft {
   a: Point? = none,
   b: Point? = none,
   drop_table: DropTable = DropTable(),
+  stones_per_game: Size? = none,
 }
 
 pub fn parse(text: Str) -> Rules {
@@ -40,6 +41,9 @@ fn Draft.add(edit self, words: [Str]) {
     ["point", "a", x, y] => set_once(edit @a, "point a", read_point(x, y))
     ["point", "b", x, y] => set_once(edit @b, "point b", read_point(x, y))
     ["drop", drops, "of", thrown] => @add_row(read_drop_row(drops, thrown))
+    ["stones", count, "per", "game"] =>
+      set_once(edit @stones_per_game, "stones N per game", read_stones_per_game(count))
+    ["stones", ..] => fail Mistake { message: "expected 'stones N per game'" }
     else => fail Mistake {
       message: "expected 'radius R', 'miss D', 'point a X Y', 'point b X Y' or 'drop N of THROWN'",
     }
@@ -61,6 +65,12 @@ fn read_radius(text: Str) -> Length {
   radius = read_length(text)
   if radius == 0 { fail Mistake { message: "the radius can't be 0" } }
   radius
+}
+
+fn read_stones_per_game(text: Str) -> Size {
+  count = read_count(text)
+  if count == 0 { fail Mistake { message: "a game needs at least 1 stone" } }
+  count
 }
 
 fn read_point(x: Str, y: Str) -> Point { Point { x: read_coordinate(x), y: read_coordinate(y) } }
@@ -98,5 +108,11 @@ fn Draft.finish(self) -> Rules {
     )
   }
 
-  Rules { radius, miss, points: FixedPoints { a, b }, drop_table: @drop_table }
+  Rules {
+    radius,
+    miss,
+    points: FixedPoints { a, b },
+    drop_table: @drop_table,
+    stones_per_game: @stones_per_game,
+  }
 }

@@ -21,6 +21,22 @@ test "a row may be for just one number" {
   expect rules.drop_table.rows[2] == DropRow { fewest: 14, most: 14, drops: 2 }
 }
 
+test "the number of stones for each game may be given, once" {
+  expect parse("{sample_rules_text}\nStones 2 per game  # both ends")
+    == Rules { ..sample_rules, stones_per_game: 2 }
+  expect problems_in("stones 1 per game\n{sample_rules_text}\nstones 1 per game")
+    == ["f:9: 'stones N per game' is given twice"]
+}
+
+test "the number of stones for each game is a whole number from 1" {
+  expect problems_in("stones 0 per game") == ["f:1: a game needs at least 1 stone"]
+
+  count = each("-1", "+2", "1.5", "two", "99999999999999999999")
+  expect problems_in("stones {count} per game") == ["f:1: '{count}' isn't a number of stones"]
+  expect problems_in(each("stones", "stones 2", "stones 2 per end", "stones 2 per game each"))
+    == ["f:1: expected 'stones N per game'"]
+}
+
 test "no setting has a default" {
   name = each("radius", "miss", "point a", "point b", "drop")
   expect problems_with(name, "#") == ["f: there's no '{name}' line"]
