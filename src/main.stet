@@ -5,11 +5,13 @@ import cli
 import io
 import printf
 import ./cross_check
-import ./games_file
+import ./games_file { Results }
+import ./placing
 import ./problems { Problems }
 import ./report { Places }
+import ./rules { Rules }
 import ./rules_file
-import ./stones_file
+import ./stones_file { Entry }
 import ./tournament
 
 // Ranks curling teams by their mean distance from the pin, less each team's worst stones.
@@ -57,12 +59,12 @@ fn ranking_text(options: Options) -> Text {
       and identical(teams, entries)
   }
 
-  claim before report.render(ranked, places) {
+  claim before report.render(ranked, places, _) {
     last tournament.standings returned all and identical(all, ranked) and places == options.places
   }
 
   // Every stone in the report, whether it counted or not, is fairly charged beside a miss.
-  claim before report.render(ranked, _) {
+  claim before report.render(ranked, _, _) {
     last rules_file.parse returned rules and every standing in ranked {
       every stone in standing.team.card.counted + standing.team.card.dropped {
         stone.is_fair_beside_miss(rules)
@@ -78,15 +80,30 @@ fn ranking_text(options: Options) -> Text {
 
   rules = rules_file.parse(rules_text) catch e { fail refusal(options.rules, e) }
   entries = stones_file.parse(stones_text, rules) catch e { fail refusal(options.stones, e) }
-  if games is some((file, text)) {
-    results = games_file.parse(text) catch e { fail refusal(file, e) }
-    cross_check.check(entries, results, rules) catch e {
-      fail Refusal { messages: e.describe(options.stones.text(), file.text()) }
-    }
+  results = if games is some((file, text)) {
+    some(checked_results(text, entries, rules, games: file, stones: options.stones))
+  } else {
+    none
   }
 
   standings = tournament.standings(entries, rules) catch e { fail refusal(options.rules, e) }
-  report.render(standings, options.places)
+  pools = if results is some(all) { placing.place_in_pools(standings, all) } else { [] }
+  report.render(standings, options.places, pools)
+}
+
+fn checked_results(
+  text: Str,
+  entries: [Entry],
+  rules: Rules,
+  games: cli.File,
+  stones: cli.File,
+) -> Results {
+  results = games_file.parse(text) catch e { fail refusal(games, e) }
+  cross_check.check(entries, results, rules) catch e {
+    fail Refusal { messages: e.describe(stones.text(), games.text()) }
+  }
+
+  results
 }
 
 fn report_refusal(refused: Refusal) -> u8 {

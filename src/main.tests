@@ -261,3 +261,96 @@ test "without a games file, the number of stones for each game has no effect" wi
     expect before.exit_code == 0 and run_command("rules stones") == before
   })
 }
+
+test "three teams that beat each other are placed by their unrounded means" with scenarios {
+  stdout = """
+    Standings
+    Place  Team  Won  Lost   Mean
+        1  A       1     1  24.20
+        2  C       1     1  24.20  behind A on mean
+        3  B       1     1  24.20  behind C on mean
+
+    Rank  Team   Mean  Counted
+       1  A     24.20   1 of 1
+       2  C     24.20   1 of 1  behind A before rounding
+       3  B     24.20   1 of 1  behind C before rounding
+
+    A
+      1  24.20  counted  edge 10.001
+
+    C
+      1  24.20  counted  edge 10.002
+
+    B
+      1  24.20  counted  edge 10.004
+
+    """
+
+  expect_with_games(
+    rules_for_games,
+    "A,1,10.001,,\nB,1,10.004,,\nC,1,10.002,,\n",
+    "game,winner,loser\n1,A,B\n2,B,C\n3,C,A\n",
+    CommandResult { stdout },
+  )
+}
+
+test "level teams that haven't all met equally often are placed by mean" with scenarios {
+  stdout = """
+    Standings
+    Place  Team  Won  Lost   Mean
+        1  F       2     1  74.20
+        2  D       1     0  64.20
+        3  B       1     1  24.20
+        4  C       1     1  34.20  behind B on mean
+        5  A       1     1  44.20  behind C on mean
+        6  E       1     3  19.20
+
+    Rank  Team   Mean  Counted
+       1  E     19.20   1 of 1
+       2  B     24.20   1 of 1
+       3  C     34.20   1 of 1
+       4  A     44.20   1 of 1
+       5  D     64.20   1 of 1
+       6  F     74.20   1 of 1
+
+    E
+      1  19.20  counted  edge 5
+
+    B
+      1  24.20  counted  edge 10
+
+    C
+      1  34.20  counted  edge 20
+
+    A
+      1  44.20  counted  edge 30
+
+    D
+      1  64.20  counted  edge 50
+
+    F
+      1  74.20  counted  edge 60
+
+    """
+
+  expect_with_games(
+    rules_for_games,
+    "A,1,30,,\nB,1,10,,\nC,1,20,,\nD,1,50,,\nE,1,5,,\nF,1,60,,\n",
+    "game,winner,loser\n1,A,B\n2,C,A\n3,B,E\n4,D,C\n5,F,E\n6,E,F\n7,F,E\n",
+    CommandResult { stdout },
+  )
+}
+
+test "one pool has its own heading, which can't send the terminal a command" with scenarios {
+  with_stones("Åre,1,5,,\nB,1,5,,\n", () => {
+    write_file("games", "game,winner,loser,pool\n1,b,ÅRE, W\u{1b}[2J\n")
+    expect run_command("rules stones --games games").stdout == """
+      Pool W\u{fffd}[2J
+      Place  Team  Won  Lost   Mean
+          1  B       1     0  19.20
+          2  Åre     0     1  19.20
+
+      {run_command("rules stones").stdout}
+      """
+  })
+}

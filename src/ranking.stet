@@ -4,13 +4,19 @@ part proofs/ranking
 import ./lengths { distance_units_per_length_unit }
 import ./scorecard { Mean, Scorecard, Stone }
 
-pub type Team { pub readonly name: Text, pub readonly card: Scorecard, pub readonly mean: Mean }
+// `key` is what its name is compared by.
+pub type Team {
+  pub readonly name: Text,
+  pub readonly key: Text,
+  pub readonly card: Scorecard,
+  pub readonly mean: Mean,
+}
   claim @mean.total.value() == @card.counted.sum(stone => stone.distance.units)
   claim @mean.count == @card.counted.size
 
-pub fn Team.new(name: Str, take card: Scorecard) -> Team {
+pub fn Team.new(name: Str, key: Str, take card: Scorecard) -> Team {
   mean = card.mean()
-  Team { name, card, mean }
+  Team { name, key, card, mean }
 }
 
 pub data Standing { rank: Int, team: Team }

@@ -9,7 +9,7 @@ fn team(name: Str, distances: [Length]) -> Team {
     distance: as_distance(distance),
   })
 
-  Team(name, drop_worst(stones, 0) else panic("there's a stone"))
+  Team(name, name, drop_worst(stones, 0) else panic("there's a stone"))
 }
 
 fn order(teams: [Team]) -> Text {

@@ -1,22 +1,59 @@
-// Writes the ranking, and then each team's stones. This is the only place that rounds a result.
+// Writes any pools' tables, the ranking, and then each team's stones. This is the only place that
+// rounds a result.
 import big { Integer }
 import unicode
 import ./lengths { Distance, distance_places, number_text }
+import ./placing { Contender, Gap, Pool }
 import ./ranking { Standing }
 import ./rules { Measurement }
 import ./scorecard { Mean, Stone }
 
 pub type Places = Int where 0 <= it <= 10
 
-pub fn render(standings: [Standing], places: Places) -> Text {
-  var text = ranking_table(standings, places)
+pub fn render(standings: [Standing], places: Places, pools: [Pool] = []) -> Text {
+  var text = ""
+  for pool in pools { text.add("{pool_table(pool, places)}\n") }
+
+  text.add(ranking_table(standings, places))
   for standing in standings {
-    // As a table's cell, the name is made safe to print in the same way as in the ranking.
-    text.add("\n{unicode.format_table([[standing.team.name]], [:left])}")
+    text.add("\n{heading(standing.team.name)}")
     text.add(stones_table(standing, places))
   }
 
   text
+}
+
+// As a table's cell, a name is made safe to print in the same way as in the ranking.
+fn heading(title: Str) -> Text { unicode.format_table([[title]], [:left]) }
+
+fn pool_table(pool: Pool, places: Places) -> Text {
+  var rows: List<List<Text>> = [["Place", "Team", "Won", "Lost", "Mean"]]
+  for at, line in pool.lines {
+    team = line.team
+    rows.push([
+      "{line.place}",
+      team.name,
+      "{team.tally.won()}",
+      "{team.tally.lost}",
+      mean_text(team.mean, places),
+      if pool.lines.get(at - 1) is some(above) {
+        gap_text(line.gap_from(above), above.team)
+      } else {
+        ""
+      },
+    ])
+  }
+
+  heading(if pool.name.is_empty() { "Standings" } else { "Pool {pool.name}" })
+    + unicode.format_table(rows, [:right, :left, :right, :right, :right])
+}
+
+fn gap_text(gap: Gap, above: Contender) -> Text {
+  match gap {
+    :results => ""
+    :mean => "behind {above.name} on mean"
+    :tie => "tied with {above.name}"
+  }
 }
 
 fn ranking_table(standings: [Standing], places: Places) -> Text {

@@ -60,6 +60,7 @@ spec fn can_be_scored(entry: Entry, rules: Rules) -> Bool {
 // The team has all of the entry's stones, and has lost as many as the table says.
 spec fn is_scored(team: Team, entry: Entry, rules: Rules) -> Bool {
   team.name == entry.name
+    and team.key == entry.key
     and team.card.dropped.size == rules.drop_table.drops_for(entry.stones.size)
     and is_permutation(team.card.counted + team.card.dropped, entry.stones)
 }
@@ -77,5 +78,5 @@ fn score(entry: Entry, rules: Rules) -> Team {
     message: "{entry.name} threw {thrown}, and dropping {drops} leaves no stone to count",
   }
 
-  Team(entry.name, card)
+  Team(entry.name, entry.key, card)
 }

@@ -1,0 +1,58 @@
+// Places the teams in their pools, by their games and then by their stones.
+import ./games_file { Results, Tally }
+import ./order { all_level, refine }
+import ./ranking { Standing }
+import ./scorecard { Mean }
+
+// What the two files say of one team.
+pub data Contender { name: Text, mean: Mean, rank: Int, tally: Tally }
+
+pub data Placed { team: Contender, place: Int }
+
+// The best team comes first. `name` is empty if the games file has no pools.
+pub data Pool { name: Text, lines: List<Placed> }
+
+// Both files have to have the same teams. Teams that share a place stay in the ranking's order.
+pub fn place_in_pools(standings: [Standing], results: Results) -> List<Pool> {
+  by_pool = contenders(standings, results).group_by(team => team.tally.pool)
+  var pools = List<Pool>()
+  for key, name in results.pools {
+    teams = by_pool.get(key) else panic("every pool has a game, whose teams have stones")
+    pools.push(Pool { name, lines: place(teams) })
+  }
+
+  pools
+}
+
+fn contenders(standings: [Standing], results: Results) -> List<Contender> {
+  var teams = List<Contender>()
+  for standing in standings {
+    team = standing.team
+    tally = results.teams.get(team.key) else panic("every team has games")
+    teams.push(Contender { name: team.name, mean: team.mean, rank: standing.rank, tally })
+  }
+
+  teams
+}
+
+fn place(teams: [Contender]) -> List<Placed> {
+  by_wins = refine(all_level(teams.size), teams.map(team => -team.tally.won()))
+  by_losses = refine(by_wins, teams.map(team => team.tally.lost))
+  places = refine(by_losses, teams.map(team => team.rank))
+  List
+    .filled_by(teams.size, at => Placed { team: teams[at], place: places[at] })
+    .sorted_by(line => line.place)
+}
+
+// What parts a team from the one on the line above. `results` needs no remark, as the table shows
+// it.
+pub type Gap = results | mean | tie
+
+pub fn Placed.gap_from(self, above: Placed) -> Gap {
+  if @place == above.place { return :tie }
+  if @team.tally.won() != above.team.tally.won() or @team.tally.lost != above.team.tally.lost {
+    return :results
+  }
+
+  :mean
+}

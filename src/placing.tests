@@ -1,0 +1,56 @@
+import ./games_file
+import ./samples { sample_rules }
+import ./stones_file
+import ./tournament
+
+// `stones` is as in "A 10 20, B 5", with readings from the pin.
+fn standings_of(stones: Str) -> List<Standing> {
+  var text = "team,stone,pin,a,b\n"
+  for team in stones.split(',') {
+    words = team.words().list()
+    for at in 1..words.size { text.add("{words[0]},{at},{words[at]},,\n") }
+  }
+
+  tournament.standings(stones_file.parse(text, sample_rules), sample_rules)
+}
+
+// `games` is as in "AB BC", where A beat B and B beat C. A slash starts another pool.
+fn results_of(games: Str) -> Results {
+  var text = "game,winner,loser,pool\n"
+  for pool, in_pool in games.split('/').list() {
+    for at, game in in_pool.words().list() { text.add("{at},{game[..1]},{game[1..]},{pool}\n") }
+  }
+
+  games_file.parse(text)
+}
+
+fn pool_order(stones: Str, games: Str) -> Text {
+  standings = standings_of(stones)
+  results = results_of(games)
+  place_in_pools(standings, results).map(pool => summary(pool.lines)).join(" / ")
+}
+
+fn summary(lines: [Placed]) -> Text {
+  var parts = List<Text>()
+  for at, line in lines {
+    gap = if at > 0 { " {line.gap_from(lines[at - 1]).name}" } else { "" }
+    parts.push("{line.place} {line.team.name}{gap}")
+  }
+
+  parts.join(", ")
+}
+
+test "more wins come before fewer losses, and both before the mean" {
+  expect pool_order("A 40, B 30, C 20, D 10", "AD AD DA DA DA BD CD DC")
+    == "1 D, 2 A results, 3 B results, 4 C results"
+  expect pool_order("A 30, B 20, C 10", "AC BC CB") == "1 A, 2 B results, 3 C results"
+}
+
+test "teams that are level and haven't met are placed by mean, or tied in the ranking's order" {
+  expect pool_order("D 20, C 20, B 10, A 30, E 1", "AE BE CE DE")
+    == "1 B, 2 D mean, 2 C tie, 4 A mean, 5 E results"
+}
+
+test "each pool is placed by itself, in the games file's order" {
+  expect pool_order("A 1, B 2, C 3, D 4", "DC / BA") == "1 D, 2 C results / 1 B, 2 A results"
+}
