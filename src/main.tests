@@ -354,3 +354,100 @@ test "one pool has its own heading, which can't send the terminal a command" wit
       """
   })
 }
+
+test "two level teams are placed by their own game, whatever their means" with scenarios {
+  stdout = """
+    Standings
+    Place  Team    Won  Lost   Mean
+        1  Italy     2     1  59.20
+        2  Sweden    2     1  29.20  behind Italy on head-to-head
+        3  Canada    1     2  44.20
+        4  Japan     1     2  11.45  behind Canada on head-to-head
+
+    Rank  Team     Mean  Counted
+       1  Japan   11.45   2 of 3
+       2  Sweden  29.20   2 of 3
+       3  Canada  44.20   2 of 3
+       4  Italy   59.20   2 of 3
+
+    Japan
+      1   3.69  counted  triangulated from 45 and 50
+      2  19.20  counted  edge 5
+      3  74.20  DROPPED  edge 60
+
+    Sweden
+      1  24.20  counted  edge 10
+      2  34.20  counted  edge 20
+      3  44.20  DROPPED  edge 30
+
+    Canada
+      1   39.20  counted  edge 25
+      2   49.20  counted  edge 35
+      3  104.20  DROPPED  edge 90
+
+    Italy
+      1   54.20  counted  edge 40
+      2   64.20  counted  edge 50
+      3  199.60  DROPPED  miss
+
+    """
+
+  expect_with_games(
+    "{rules_for_games}stones 1 per game\n",
+    "Sweden,1,10,,\nSweden,2,20,,\nSweden,3,30,,\nItaly,1,40,,\nItaly,2,50,,\n"
+      + "Italy,3,miss,,\nJapan,1,,45,50\nJapan,2,5,,\nJapan,3,60,,\nCanada,1,25,,\n"
+      + "Canada,2,35,,\nCanada,3,90,,\n",
+    "loser,sheet,winner,game\nSWEDEN,A,italy,1\nJapan,B,Canada,1\n,,,\nJapan,A,Sweden,2\n"
+      + "Canada,B,Italy,2\nCanada,A,Sweden,3\nItaly,B,Japan,3\n",
+    CommandResult { stdout },
+  )
+}
+
+test "teams that head-to-head leaves level repeat it among themselves" with scenarios {
+  stdout = """
+    Standings
+    Place  Team  Won  Lost  Mean
+        1  A       3     2  54.2
+        2  B       3     2  44.2  behind A on head-to-head
+        3  C       3     2  34.2  behind B on head-to-head
+        4  D       3     2  24.2  behind C on head-to-head
+        5  E       2     3  19.2
+        6  F       1     4  15.2
+
+    Rank  Team  Mean  Counted
+       1  F     15.2   1 of 1
+       2  E     19.2   1 of 1
+       3  D     24.2   1 of 1
+       4  C     34.2   1 of 1
+       5  B     44.2   1 of 1
+       6  A     54.2   1 of 1
+
+    F
+      1  15.2  counted  edge 1
+
+    E
+      1  19.2  counted  edge 5
+
+    D
+      1  24.2  counted  edge 10
+
+    C
+      1  34.2  counted  edge 20
+
+    B
+      1  44.2  counted  edge 30
+
+    A
+      1  54.2  counted  edge 40
+
+    """
+
+  expect_with_games(
+    rules_for_games,
+    "A,1,40,,\nB,1,30,,\nC,1,20,,\nD,1,10,,\nE,1,5,,\nF,1,1,,\n",
+    "game,winner,loser\n1,A,B\n1,C,D\n1,E,F\n2,A,C\n2,B,E\n2,D,F\n3,D,A\n3,C,E\n3,F,B\n"
+      + "4,B,C\n4,D,E\n4,A,F\n5,B,D\n5,E,A\n5,C,F\n",
+    CommandResult { stdout },
+    more: " --places 1",
+  )
+}

@@ -1,13 +1,15 @@
 // Places the teams in their pools, by their games and then by their stones.
 import ./games_file { Results, Tally }
+import ./head_to_head
 import ./order { all_level, refine }
 import ./ranking { Standing }
 import ./scorecard { Mean }
 
 // What the two files say of one team.
-pub data Contender { name: Text, mean: Mean, rank: Int, tally: Tally }
+pub data Contender { name: Text, key: Text, mean: Mean, rank: Int, tally: Tally }
 
-pub data Placed { team: Contender, place: Int }
+// `by_games` is its place after head-to-head, before the stones are looked at.
+pub data Placed { team: Contender, by_games: Int, place: Int }
 
 // The best team comes first. `name` is empty if the games file has no pools.
 pub data Pool { name: Text, lines: List<Placed> }
@@ -29,7 +31,13 @@ fn contenders(standings: [Standing], results: Results) -> List<Contender> {
   for standing in standings {
     team = standing.team
     tally = results.teams.get(team.key) else panic("every team has games")
-    teams.push(Contender { name: team.name, mean: team.mean, rank: standing.rank, tally })
+    teams.push(Contender {
+      name: team.name,
+      key: team.key,
+      mean: team.mean,
+      rank: standing.rank,
+      tally,
+    })
   }
 
   teams
@@ -38,15 +46,29 @@ fn contenders(standings: [Standing], results: Results) -> List<Contender> {
 fn place(teams: [Contender]) -> List<Placed> {
   by_wins = refine(all_level(teams.size), teams.map(team => -team.tally.won()))
   by_losses = refine(by_wins, teams.map(team => team.tally.lost))
-  places = refine(by_losses, teams.map(team => team.rank))
+  by_games = head_to_head.separate(by_losses, beaten_by_index(teams))
+  places = refine(by_games, teams.map(team => team.rank))
   List
-    .filled_by(teams.size, at => Placed { team: teams[at], place: places[at] })
+    .filled_by(teams.size, at => Placed {
+      team: teams[at],
+      by_games: by_games[at],
+      place: places[at],
+    })
     .sorted_by(line => line.place)
+}
+
+fn beaten_by_index(teams: [Contender]) -> List<List<Size>> {
+  var index = Map<Text, Size>()
+  for at, team in teams { index[team.key] = at }
+
+  teams.map(team => team.tally.beaten.map(loser => {
+    index.get(loser) else panic("a game's teams are in one pool")
+  }))
 }
 
 // What parts a team from the one on the line above. `results` needs no remark, as the table shows
 // it.
-pub type Gap = results | mean | tie
+pub type Gap = results | head_to_head | mean | tie
 
 pub fn Placed.gap_from(self, above: Placed) -> Gap {
   if @place == above.place { return :tie }
@@ -54,5 +76,5 @@ pub fn Placed.gap_from(self, above: Placed) -> Gap {
     return :results
   }
 
-  :mean
+  if @by_games != above.by_games { :head_to_head } else { :mean }
 }

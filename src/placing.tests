@@ -54,3 +54,24 @@ test "teams that are level and haven't met are placed by mean, or tied in the ra
 test "each pool is placed by itself, in the games file's order" {
   expect pool_order("A 1, B 2, C 3, D 4", "DC / BA") == "1 D, 2 C results / 1 B, 2 A results"
 }
+
+test "of two level teams, the one that won more of their meetings is ahead" {
+  expect pool_order("A 20, B 10, C 1", "AB BA AB BC CA") == "1 A, 2 B head_to_head, 3 C results"
+  expect pool_order("A 20, B 10", "AB BA") == "1 B, 2 A mean"
+}
+
+test "head-to-head is skipped if two of the level teams met more often than the rest" {
+  // Among themselves, A won three games, C one and B none.
+  expect pool_order("A 30, B 10, C 20, X 1", "AB AB AC CB XA XA XA BX BX BX CX CX XC XC")
+    == "1 X, 2 B results, 3 C mean, 4 A mean"
+}
+
+test "head-to-head isn't tried again on two teams that the mean leaves level" {
+  expect pool_order("A 20, B 20, C 10", "AB BC CA") == "1 C, 2 A mean, 2 B tie"
+}
+
+test "head-to-head can part one team from three that go on to the mean" {
+  games = "AB BC CA DA DB DC XD XD XD DX AX AX AX XA BX BX BX XB CX CX CX XC"
+  expect pool_order("A 30, B 20, C 10, D 40, X 1", games)
+    == "1 X, 2 D results, 3 C head_to_head, 4 B mean, 5 A mean"
+}

@@ -51,6 +51,7 @@ fn pool_table(pool: Pool, places: Places) -> Text {
 fn gap_text(gap: Gap, above: Contender) -> Text {
   match gap {
     :results => ""
+    :head_to_head => "behind {above.name} on head-to-head"
     :mean => "behind {above.name} on mean"
     :tie => "tied with {above.name}"
   }
