@@ -1,12 +1,20 @@
 // Places the teams in their pools, by their games and then by their stones.
+import ./best_stone
 import ./games_file { Results, Tally }
 import ./head_to_head
 import ./order { all_level, refine }
 import ./ranking { Standing }
 import ./scorecard { Mean }
 
-// What the two files say of one team.
-pub data Contender { name: Text, key: Text, mean: Mean, rank: Int, tally: Tally }
+// What the two files say of one team. `better_stones` is how many teams beat it on best stone.
+pub data Contender {
+  name: Text,
+  key: Text,
+  mean: Mean,
+  rank: Int,
+  better_stones: Int,
+  tally: Tally,
+}
 
 // `by_games` is its place after head-to-head, before the stones are looked at.
 pub data Placed { team: Contender, by_games: Int, place: Int }
@@ -27,27 +35,28 @@ pub fn place_in_pools(standings: [Standing], results: Results) -> List<Pool> {
 }
 
 fn contenders(standings: [Standing], results: Results) -> List<Contender> {
-  var teams = List<Contender>()
-  for standing in standings {
-    team = standing.team
-    tally = results.teams.get(team.key) else panic("every team has games")
-    teams.push(Contender {
+  better = best_stone.count_better(
+    standings.map(standing => standing.team.card.counted.map(stone => stone.distance))
+  )
+
+  List.filled_by(standings.size, at => {
+    team = standings[at].team
+    Contender {
       name: team.name,
       key: team.key,
       mean: team.mean,
-      rank: standing.rank,
-      tally,
-    })
-  }
-
-  teams
+      rank: standings[at].rank,
+      better_stones: better[at],
+      tally: results.teams.get(team.key) else panic("every team has games"),
+    }
+  })
 }
 
 fn place(teams: [Contender]) -> List<Placed> {
   by_wins = refine(all_level(teams.size), teams.map(team => -team.tally.won()))
   by_losses = refine(by_wins, teams.map(team => team.tally.lost))
   by_games = head_to_head.separate(by_losses, beaten_by_index(teams))
-  places = refine(by_games, teams.map(team => team.rank))
+  places = refine_by_stones(by_games, teams)
   List
     .filled_by(teams.size, at => Placed {
       team: teams[at],
@@ -55,6 +64,11 @@ fn place(teams: [Contender]) -> List<Placed> {
       place: places[at],
     })
     .sorted_by(line => line.place)
+}
+
+fn refine_by_stones(places: [Int], teams: [Contender]) -> List<Int> {
+  by_mean = refine(places, teams.map(team => team.rank))
+  refine(by_mean, teams.map(team => team.better_stones))
 }
 
 fn beaten_by_index(teams: [Contender]) -> List<List<Size>> {
@@ -68,7 +82,7 @@ fn beaten_by_index(teams: [Contender]) -> List<List<Size>> {
 
 // What parts a team from the one on the line above. `results` needs no remark, as the table shows
 // it.
-pub type Gap = results | head_to_head | mean | tie
+pub type Gap = results | head_to_head | mean | best_stone | tie
 
 pub fn Placed.gap_from(self, above: Placed) -> Gap {
   if @place == above.place { return :tie }
@@ -76,5 +90,6 @@ pub fn Placed.gap_from(self, above: Placed) -> Gap {
     return :results
   }
 
-  if @by_games != above.by_games { :head_to_head } else { :mean }
+  if @by_games != above.by_games { return :head_to_head }
+  if @team.rank != above.team.rank { :mean } else { :best_stone }
 }

@@ -75,3 +75,18 @@ test "head-to-head can part one team from three that go on to the mean" {
   expect pool_order("A 30, B 20, C 10, D 40, X 1", games)
     == "1 X, 2 D results, 3 C head_to_head, 4 B mean, 5 A mean"
 }
+
+test "teams with one mean are placed by their best stone, then their second, and so on" {
+  expect pool_order("A 20 20 20 99, B 10 25 25 99, C 30 10 20 99, X 1", "AX BX CX")
+    == "1 C, 2 B best_stone, 3 A best_stone, 4 X results"
+  expect pool_order("A 10.000001 19.999999, B 10 20", "AB BA") == "1 B, 2 A best_stone"
+}
+
+test "a better stone doesn't make up for a worse mean" {
+  expect pool_order("A 1 40, B 20 20", "AB BA") == "1 B, 2 A mean"
+}
+
+test "neither a dropped stone nor an extra one breaks a tie" {
+  expect pool_order("A 20 20 90, B 20, C 20 20 20 30, X 20 50", "AX BX CX")
+    == "1 A, 1 B tie, 1 C tie, 4 X results"
+}

@@ -53,6 +53,7 @@ fn gap_text(gap: Gap, above: Contender) -> Text {
     :results => ""
     :head_to_head => "behind {above.name} on head-to-head"
     :mean => "behind {above.name} on mean"
+    :best_stone => "behind {above.name} on best stone"
     :tie => "tied with {above.name}"
   }
 }

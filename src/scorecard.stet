@@ -15,6 +15,7 @@ pub spec fn Stone.is_fair_beside_miss(self, rules: Rules) -> Bool {
   }
 }
 
+// `counted` has the best stone first.
 pub type Scorecard { pub readonly counted: List<Stone>, pub readonly dropped: List<Stone> }
   claim @counted.size > 0
   claim every kept in @counted {
