@@ -6,6 +6,7 @@ import io
 import printf
 import ./cross_check
 import ./games_file { Results }
+import ./overall
 import ./placing
 import ./problems { Problems }
 import ./report { Places }
@@ -59,12 +60,12 @@ fn ranking_text(options: Options) -> Text {
       and identical(teams, entries)
   }
 
-  claim before report.render(ranked, places, _) {
+  claim before report.render(ranked, places, _, _) {
     last tournament.standings returned all and identical(all, ranked) and places == options.places
   }
 
   // Every stone in the report, whether it counted or not, is fairly charged beside a miss.
-  claim before report.render(ranked, _, _) {
+  claim before report.render(ranked, _, _, _) {
     last rules_file.parse returned rules and every standing in ranked {
       every stone in standing.team.card.counted + standing.team.card.dropped {
         stone.is_fair_beside_miss(rules)
@@ -88,7 +89,7 @@ fn ranking_text(options: Options) -> Text {
 
   standings = tournament.standings(entries, rules) catch e { fail refusal(options.rules, e) }
   pools = if results is some(all) { placing.place_in_pools(standings, all) } else { [] }
-  report.render(standings, options.places, pools)
+  report.render(standings, options.places, pools, overall.seed(pools))
 }
 
 fn checked_results(

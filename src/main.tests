@@ -451,3 +451,77 @@ test "teams that head-to-head leaves level repeat it among themselves" with scen
     more: " --places 1",
   )
 }
+
+test "two pools also get an overall order" with scenarios {
+  stdout = """
+    Pool West
+    Place  Team  Won  Lost   Mean
+        1  D       2     0  69.20
+        2  E       1     1  19.70
+        3  F       0     2  15.70
+
+    Pool East
+    Place  Team  Won  Lost   Mean
+        1  B       1     1  34.20
+        1  C       1     1  34.20  tied with B
+        3  A       1     1  34.20  behind C on best stone
+
+    Overall
+    Place  Team  Pool  In pool   Mean
+        1  B     East        1  34.20
+        1  C     East        1  34.20  tied with B
+        3  D     West        1  69.20  behind C on mean
+        4  E     West        2  19.70
+        5  F     West        3  15.70
+        6  A     East        3  34.20  behind F on mean
+
+    Rank  Team   Mean  Counted
+       1  F     15.70   2 of 3
+       2  E     19.70   2 of 3
+       3  A     34.20   2 of 3  tied
+       3  B     34.20   2 of 3  tied
+       3  C     34.20   2 of 3  tied
+       6  D     69.20   2 of 3
+
+    F
+      1  15.20  counted  edge 1
+      2  16.20  counted  edge 2
+      3  17.20  DROPPED  edge 3
+
+    E
+      1  19.20  counted  edge 5
+      2  20.20  counted  edge 6
+      3  21.20  DROPPED  edge 7
+
+    A
+      1   34.20  counted  edge 20
+      2   34.20  counted  edge 20
+      3  104.20  DROPPED  edge 90
+
+    B
+      1   24.20  counted  edge 10
+      2   44.20  counted  edge 30
+      3  113.20  DROPPED  edge 99
+
+    C
+      1   24.20  counted  edge 10
+      2   44.20  counted  edge 30
+      3  199.60  DROPPED  miss
+
+    D
+      1  64.20  counted  edge 50
+      2  74.20  counted  edge 60
+      3  84.20  DROPPED  edge 70
+
+    """
+
+  expect_with_games(
+    rules_for_games,
+    "A,1,20,,\nA,2,20,,\nA,3,90,,\nB,1,10,,\nB,2,30,,\nB,3,99,,\nC,1,10,,\nC,2,30,,\n"
+      + "C,3,miss,,\nD,1,50,,\nD,2,60,,\nD,3,70,,\nE,1,5,,\nE,2,6,,\nE,3,7,,\nF,1,1,,\n"
+      + "F,2,2,,\nF,3,3,,\n",
+    "game,winner,loser,pool\n1,D,E,West\n1,A,B,East\n2,B,C,East\n2,D,F,West\n3,C,A,East\n"
+      + "3,E,F,West\n",
+    CommandResult { stdout },
+  )
+}

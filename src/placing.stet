@@ -6,13 +6,14 @@ import ./order { all_level, refine }
 import ./ranking { Standing }
 import ./scorecard { Mean }
 
-// What the two files say of one team. `better_stones` is how many teams beat it on best stone.
+// What the two files say of one team.
 pub data Contender {
   name: Text,
   key: Text,
   mean: Mean,
   rank: Int,
-  better_stones: Int,
+  position: Size,      // in the ranking's list, where no two are the same
+  better_stones: Int,  // how many teams beat it on best stone
   tally: Tally,
 }
 
@@ -46,6 +47,7 @@ fn contenders(standings: [Standing], results: Results) -> List<Contender> {
       key: team.key,
       mean: team.mean,
       rank: standings[at].rank,
+      position: at,
       better_stones: better[at],
       tally: results.teams.get(team.key) else panic("every team has games"),
     }
@@ -66,7 +68,7 @@ fn place(teams: [Contender]) -> List<Placed> {
     .sorted_by(line => line.place)
 }
 
-fn refine_by_stones(places: [Int], teams: [Contender]) -> List<Int> {
+pub fn refine_by_stones(places: [Int], teams: [Contender]) -> List<Int> {
   by_mean = refine(places, teams.map(team => team.rank))
   refine(by_mean, teams.map(team => team.better_stones))
 }
@@ -85,11 +87,14 @@ fn beaten_by_index(teams: [Contender]) -> List<List<Size>> {
 pub type Gap = results | head_to_head | mean | best_stone | tie
 
 pub fn Placed.gap_from(self, above: Placed) -> Gap {
-  if @place == above.place { return :tie }
   if @team.tally.won() != above.team.tally.won() or @team.tally.lost != above.team.tally.lost {
     return :results
   }
 
-  if @by_games != above.by_games { return :head_to_head }
-  if @team.rank != above.team.rank { :mean } else { :best_stone }
+  if @by_games != above.by_games { :head_to_head } else { stones_gap(@team, above.team) }
+}
+
+pub fn stones_gap(a: Contender, b: Contender) -> Gap {
+  if a.rank != b.rank { return :mean }
+  if a.better_stones != b.better_stones { :best_stone } else { :tie }
 }

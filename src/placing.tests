@@ -1,28 +1,4 @@
-import ./games_file
-import ./samples { sample_rules }
-import ./stones_file
-import ./tournament
-
-// `stones` is as in "A 10 20, B 5", with readings from the pin.
-fn standings_of(stones: Str) -> List<Standing> {
-  var text = "team,stone,pin,a,b\n"
-  for team in stones.split(',') {
-    words = team.words().list()
-    for at in 1..words.size { text.add("{words[0]},{at},{words[at]},,\n") }
-  }
-
-  tournament.standings(stones_file.parse(text, sample_rules), sample_rules)
-}
-
-// `games` is as in "AB BC", where A beat B and B beat C. A slash starts another pool.
-fn results_of(games: Str) -> Results {
-  var text = "game,winner,loser,pool\n"
-  for pool, in_pool in games.split('/').list() {
-    for at, game in in_pool.words().list() { text.add("{at},{game[..1]},{game[1..]},{pool}\n") }
-  }
-
-  games_file.parse(text)
-}
+import ./samples { results_of, standings_of }
 
 fn pool_order(stones: Str, games: Str) -> Text {
   standings = standings_of(stones)

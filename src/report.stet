@@ -1,8 +1,9 @@
-// Writes any pools' tables, the ranking, and then each team's stones. This is the only place that
-// rounds a result.
+// Writes any tables of places, the ranking, and then each team's stones. This is the only place
+// that rounds a result.
 import big { Integer }
 import unicode
 import ./lengths { Distance, distance_places, number_text }
+import ./overall { Seed }
 import ./placing { Contender, Gap, Pool }
 import ./ranking { Standing }
 import ./rules { Measurement }
@@ -10,9 +11,15 @@ import ./scorecard { Mean, Stone }
 
 pub type Places = Int where 0 <= it <= 10
 
-pub fn render(standings: [Standing], places: Places, pools: [Pool] = []) -> Text {
+pub fn render(
+  standings: [Standing],
+  places: Places,
+  pools: [Pool] = [],
+  seeds: [Seed] = [],
+) -> Text {
   var text = ""
   for pool in pools { text.add("{pool_table(pool, places)}\n") }
+  if not seeds.is_empty() { text.add("{overall_table(seeds, places)}\n") }
 
   text.add(ranking_table(standings, places))
   for standing in standings {
@@ -46,6 +53,26 @@ fn pool_table(pool: Pool, places: Places) -> Text {
 
   heading(if pool.name.is_empty() { "Standings" } else { "Pool {pool.name}" })
     + unicode.format_table(rows, [:right, :left, :right, :right, :right])
+}
+
+fn overall_table(seeds: [Seed], places: Places) -> Text {
+  var rows: List<List<Text>> = [["Place", "Team", "Pool", "In pool", "Mean"]]
+  for at, line in seeds {
+    rows.push([
+      "{line.place}",
+      line.team.name,
+      line.pool,
+      "{line.in_pool}",
+      mean_text(line.team.mean, places),
+      if seeds.get(at - 1) is some(above) {
+        gap_text(line.gap_from(above), above.team)
+      } else {
+        ""
+      },
+    ])
+  }
+
+  heading("Overall") + unicode.format_table(rows, [:right, :left, :left, :right, :right])
 }
 
 fn gap_text(gap: Gap, above: Contender) -> Text {

@@ -1,6 +1,10 @@
 // Values that several modules' tests use.
 import ./drop_table { DropRow, DropTable }
+import ./games_file { Results }
+import ./ranking { Standing }
 import ./rules { Rules }
+import ./stones_file
+import ./tournament
 import ./triangulation { FixedPoints, Point }
 
 pub fn table_of(rows: [DropRow]) -> DropTable {
@@ -32,3 +36,24 @@ pub const sample_rules_text = """
   drop 1 of 3-11
   drop 2 of 12+
   """
+
+// `stones` is as in "A 10 20, B 5", with readings from the pin.
+pub fn standings_of(stones: Str) -> List<Standing> {
+  var text = "team,stone,pin,a,b\n"
+  for team in stones.split(',') {
+    words = team.words().list()
+    for at in 1..words.size { text.add("{words[0]},{at},{words[at]},,\n") }
+  }
+
+  tournament.standings(stones_file.parse(text, sample_rules), sample_rules)
+}
+
+// `games` is as in "AB BC", where A beat B and B beat C. A slash starts another pool.
+pub fn results_of(games: Str) -> Results {
+  var text = "game,winner,loser,pool\n"
+  for pool, in_pool in games.split('/').list() {
+    for at, game in in_pool.words().list() { text.add("{at},{game[..1]},{game[1..]},{pool}\n") }
+  }
+
+  games_file.parse(text)
+}
