@@ -14,6 +14,11 @@ pub fn Mismatch.describe(self, stones_name: Str, games_name: Str) -> List<Text> 
 }
 
 pub fn check(entries: [Entry], results: Results, rules: Rules) {
+  claim succeeds
+    == (all_have_games(entries, results)
+      and all_have_stones(entries, results)
+      and counts_match(entries, results, rules))
+
   found = Mismatch {
     without_games: Problems { all: without_games(entries, results) },
     without_stones: Problems { all: without_stones(entries, results) },
@@ -25,7 +30,27 @@ pub fn check(entries: [Entry], results: Results, rules: Rules) {
   }
 }
 
+spec fn all_have_games(entries: [Entry], results: Results) -> Bool {
+  every entry in entries { results.teams.has(entry.key) }
+}
+
+spec fn all_have_stones(entries: [Entry], results: Results) -> Bool {
+  every team, _ in results.teams {
+    any entry in entries { entry.key == team }
+  }
+}
+
+spec fn counts_match(entries: [Entry], results: Results, rules: Rules) -> Bool {
+  every entry in entries {
+    if rules.stones_per_game is some(per_game) and results.teams.get(entry.key) is some(tally) {
+      entry.stones.size == per_game * (tally.beaten.size + tally.lost)
+    }
+  }
+}
+
 fn without_games(entries: [Entry], results: Results) -> List<Problem> {
+  claim result.is_empty() == all_have_games(entries, results)
+
   var problems = List<Problem>()
   for entry in entries {
     if not results.teams.has(entry.key) {
@@ -38,6 +63,8 @@ fn without_games(entries: [Entry], results: Results) -> List<Problem> {
 }
 
 fn without_stones(entries: [Entry], results: Results) -> List<Problem> {
+  claim result.is_empty() == all_have_stones(entries, results)
+
   with_stones = Set.of(entries.map(entry => entry.key))
   var problems = List<Problem>()
   for team, tally in results.teams {
@@ -51,6 +78,8 @@ fn without_stones(entries: [Entry], results: Results) -> List<Problem> {
 }
 
 fn miscounted(entries: [Entry], results: Results, rules: Rules) -> List<Problem> {
+  claim result.is_empty() == counts_match(entries, results, rules)
+
   per_game = rules.stones_per_game else return []
   var problems = List<Problem>()
   for entry in entries {

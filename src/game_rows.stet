@@ -1,5 +1,5 @@
 // Finds the games file's columns by name, and reads what each row says.
-import ./cells { Name, column_named, is_blank, name_in }
+import ./cells { Name, column_named, is_blank, is_cell, key, name_in }
 import ./problems { Problem, Problems }
 import ./records { Record }
 
@@ -11,6 +11,12 @@ type Columns { game: Size, winner: Size, loser: Size, pool: Size? }
 
 // Leaves out the header, and records whose cells are all blank.
 pub fn game_rows_of(records: [Record]) -> List<GameRow> {
+  claim if succeeds {
+    records.size > 0
+      and columns_in(records[0]) returns columns
+      and are_rows_of(result, records[1..], columns)
+  }
+
   header = records.first() else fail no_header(none)
   columns = columns_in(header)
   body = records[1..]
@@ -22,7 +28,40 @@ pub fn game_rows_of(records: [Record]) -> List<GameRow> {
   rows
 }
 
+spec fn are_rows_of(rows: [GameRow], records: [Record], columns: Columns) -> Bool {
+  filled = records.filter(record => not is_blank(record))
+  rows.size == filled.size and every i in 0..rows.size { is_row_of(rows[i], filled[i], columns) }
+}
+
+spec fn is_row_of(row: GameRow, record: Record, columns: Columns) -> Bool {
+  row.line == record.line
+    and is_cell(row.game.written, record, columns.game)
+    and is_cell(row.winner.written, record, columns.winner)
+    and is_cell(row.loser.written, record, columns.loser)
+    and match columns.pool {
+      some(column) => row.pool is some(pool) and is_cell(pool.written, record, column)
+      none => row.pool is none
+    }
+}
+
 fn columns_in(header: Record) -> Columns {
+  claim if succeeds {
+    every (column, name) in [
+      (result.game, "game"),
+      (result.winner, "winner"),
+      (result.loser, "loser"),
+    ] {
+      column < header.cells.size and key(header.cells[column]) == name
+    }
+  }
+
+  claim if succeeds {
+    match result.pool {
+      some(column) => column < header.cells.size and key(header.cells[column]) == "pool"
+      none => every cell in header.cells { key(cell) != "pool" }
+    }
+  }
+
   game = column_named(header, "game") else fail no_header(header.line)
   winner = column_named(header, "winner") else fail no_header(header.line)
   loser = column_named(header, "loser") else fail no_header(header.line)
@@ -37,6 +76,7 @@ fn no_header(line: Size?) -> Problems {
 
 fn Columns.row(self, record: Record) -> GameRow {
   from record
+  claim is_row_of(result, record, self)
 
   GameRow {
     line: record.line,

@@ -12,13 +12,29 @@ pub fn Tally.won(self) -> Size { @beaten.size }
 pub fn Tally.played(self) -> Int { @won() + @lost }
 
 // Both are by their keys, in order of first appearance. `pools` has each name as first written.
-pub data Results { teams: Map<Text, Tally>, pools: Map<Text, Text> }
+pub type Results { pub readonly teams: Map<Text, Tally>, pub readonly pools: Map<Text, Text> }
+  claim every _, tally in @teams { @pools.has(tally.pool) }
 
 // Where each of a team's games, and its pool, was first seen.
 type Seen { games: Map<(Text, Text), Size> = Map(), pools: Map<Text, FirstPool> = Map() }
 type FirstPool { line: Size, key: Text, name: Text }
 
 pub fn parse(text: Str) -> Results {
+  claim if succeeds {
+    read_table(text).broken is none and game_rows_of(read_table(text).records) succeeds
+  }
+
+  claim if read_table(text).broken is none and game_rows_of(read_table(text).records) returns rows {
+    succeeds == (rows.size > 0 and are_sound(rows))
+      and if succeeds { are_tallies_of(result.teams, rows) }
+  }
+
+  // Each game gives exactly one win and one loss.
+  claim if succeeds and game_rows_of(read_table(text).records) returns rows {
+    result.teams.values().sum(tally => tally.beaten.size) == rows.size
+      and result.teams.values().sum(tally => tally.lost) == rows.size
+  }
+
   table = read_table(text)
   if table.records.is_empty() and table.broken is some(problem) { fail Problems { all: [problem] } }
 
@@ -30,9 +46,68 @@ pub fn parse(text: Str) -> Results {
   add_up(rows)
 }
 
+// No cell is blank, and no team plays itself, has two games of one name or is in two pools.
+spec fn are_sound(rows: [GameRow]) -> Bool {
+  every i in 0..rows.size {
+    is_complete(rows[i]) and every j in 0..i {
+      not clashes(rows[i].winner.key, rows[i], rows[j])
+        and not clashes(rows[i].loser.key, rows[i], rows[j])
+    }
+  }
+}
+
+spec fn is_complete(row: GameRow) -> Bool {
+  row.game.key != ""
+    and row.winner.key != ""
+    and row.loser.key != ""
+    and row.winner.key != row.loser.key
+    and if row.pool is some(pool) { pool.key != "" }
+}
+
+spec fn plays_in(team: Str, row: GameRow) -> Bool {
+  row.winner.key == team or row.loser.key == team
+}
+
+spec fn clashes(team: Str, row: GameRow, earlier: GameRow) -> Bool {
+  plays_in(team, earlier)
+    and (earlier.game.key == row.game.key or earlier.pool_key() != row.pool_key())
+}
+
+// There's a tally for just the teams that played, with their own wins and losses.
+spec fn are_tallies_of(teams: Map<Text, Tally>, rows: [GameRow]) -> Bool {
+  (every row in rows { teams.has(row.winner.key) and teams.has(row.loser.key) })
+    and every team, tally in teams {
+      tally.beaten == rows.filter(row => row.winner.key == team).map(row => row.loser.key)
+        and tally.lost == rows.count(row => row.loser.key == team)
+        and any row in rows { plays_in(team, row) and tally.pool == row.pool_key() }
+    }
+}
+
+spec fn Seen.holds(self, rows: [GameRow]) -> Bool {
+  (every row in rows {
+    @games.has((row.winner.key, row.game.key))
+      and @games.has((row.loser.key, row.game.key))
+      and @pools.get(row.winner.key) is some(a)
+      and a.key == row.pool_key()
+      and @pools.get(row.loser.key) is some(b)
+      and b.key == row.pool_key()
+  })
+    and (every id, _ in @games {
+      any row in rows { plays_in(id.0, row) and row.game.key == id.1 }
+    })
+    and every team, _ in @pools {
+      any row in rows { plays_in(team, row) }
+    }
+}
+
 fn find_problems(rows: [GameRow]) -> List<Problem> {
+  claim result.is_empty() == are_sound(rows)
+
   var seen = Seen {}, problems = List<Problem>()
-  for row in rows {
+  for at, row in rows {
+    invariant problems.is_empty() == are_sound(rows[..at])
+    invariant if problems.is_empty() { seen.holds(rows[..at]) }
+
     check(row, seen) catch mistake {
       problems.push(Problem { line: row.line, message: mistake.message })
     }
@@ -82,8 +157,17 @@ fn Seen.add(edit self, team: Name, row: GameRow) {
 }
 
 fn add_up(rows: [GameRow]) -> Results {
+  claim are_tallies_of(result.teams, rows)
+  claim result.teams.values().sum(tally => tally.beaten.size) == rows.size
+  claim result.teams.values().sum(tally => tally.lost) == rows.size
+
   var teams = Map<Text, Tally>(), pools = Map<Text, Text>()
-  for row in rows {
+  for at, row in rows {
+    invariant are_tallies_of(teams, rows[..at])
+    invariant every _, tally in teams { pools.has(tally.pool) }
+    invariant teams.values().sum(tally => tally.beaten.size) == at
+    invariant teams.values().sum(tally => tally.lost) == at
+
     _ = pools.get_or_insert(row.pool_key(), row.pool_name())
     teams.get_or_insert(row.winner.key, new_tally(row.winner, row)).beaten.push(row.loser.key)
     teams.get_or_insert(row.loser.key, new_tally(row.loser, row)).lost += 1
