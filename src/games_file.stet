@@ -14,6 +14,7 @@ pub fn Tally.played(self) -> Int { @won() + @lost }
 // Both are by their keys, in order of first appearance. `pools` has each name as first written.
 pub type Results { pub readonly teams: Map<Text, Tally>, pub readonly pools: Map<Text, Text> }
   claim every _, tally in @teams { @pools.has(tally.pool) }
+  claim every team, tally in @teams { not tally.beaten.has(team) }
 
 // Where each of a team's games, and its pool, was first seen.
 type Seen { games: Map<(Text, Text), Size> = Map(), pools: Map<Text, FirstPool> = Map() }
@@ -157,6 +158,7 @@ fn Seen.add(edit self, team: Name, row: GameRow) {
 }
 
 fn add_up(rows: [GameRow]) -> Results {
+  proved require every row in rows { row.winner.key != row.loser.key }
   claim are_tallies_of(result.teams, rows)
   claim result.teams.values().sum(tally => tally.beaten.size) == rows.size
   claim result.teams.values().sum(tally => tally.lost) == rows.size
@@ -164,7 +166,7 @@ fn add_up(rows: [GameRow]) -> Results {
   var teams = Map<Text, Tally>(), pools = Map<Text, Text>()
   for at, row in rows {
     invariant are_tallies_of(teams, rows[..at])
-    invariant every _, tally in teams { pools.has(tally.pool) }
+    invariant every team, tally in teams { pools.has(tally.pool) and not tally.beaten.has(team) }
     invariant teams.values().sum(tally => tally.beaten.size) == at
     invariant teams.values().sum(tally => tally.lost) == at
 

@@ -4,9 +4,9 @@ import ./samples { results_of, standings_of }
 fn overall_order(stones: Str, games: Str) -> Text {
   seeds = seed(place_in_pools(standings_of(stones), results_of(games)))
   var parts = List<Text>()
-  for at, line in seeds {
-    gap = if at > 0 { " {line.gap_from(seeds[at - 1]).name}" } else { "" }
-    parts.push("{line.place} {line.team.name}{gap}")
+  for at, seeded in seeds {
+    gap = if at > 0 { " {seeded.gap_from(seeds[at - 1]).name}" } else { "" }
+    parts.push("{seeded.place} {seeded.line.team.name}{gap}")
   }
 
   parts.join(", ")

@@ -57,15 +57,16 @@ fn pool_table(pool: Pool, places: Places) -> Text {
 
 fn overall_table(seeds: [Seed], places: Places) -> Text {
   var rows: List<List<Text>> = [["Place", "Team", "Pool", "In pool", "Mean"]]
-  for at, line in seeds {
+  for at, seed in seeds {
+    team = seed.line.team
     rows.push([
-      "{line.place}",
-      line.team.name,
-      line.pool,
-      "{line.in_pool}",
-      mean_text(line.team.mean, places),
+      "{seed.place}",
+      team.name,
+      team.pool_name,
+      "{seed.line.place}",
+      mean_text(team.mean, places),
       if seeds.get(at - 1) is some(above) {
-        gap_text(line.gap_from(above), above.team)
+        gap_text(seed.gap_from(above), above.line.team)
       } else {
         ""
       },

@@ -28,6 +28,8 @@ pub fn parse(text: Str, rules: Rules) -> List<Entry> {
       and if succeeds { are_entries_of(result, rows, rules) }
   }
 
+  claim if succeeds { result.all_distinct(entry => entry.key) }
+
   // No stone is lost or counted twice.
   claim if succeeds and rows_of(read_table(text).records) returns rows {
     result.sum(entry => entry.stones.size) == rows.size

@@ -14,6 +14,10 @@ pub fn standings(entries: [Entry], rules: Rules) -> List<Standing> {
     is_permutation(result.map(standing => standing.team.name), entries.map(entry => entry.name))
   }
 
+  claim if succeeds and entries.all_distinct(entry => entry.key) {
+    result.all_distinct(standing => standing.team.key)
+  }
+
   claim if succeeds {
     every standing in result {
       any entry in entries { is_scored(standing.team, entry, rules) }
@@ -49,6 +53,8 @@ pub fn standings(entries: [Entry], rules: Rules) -> List<Standing> {
   proof permutation_map(ranked.map(standing => standing.team), teams, team => team.name)
   prove ranked.map(standing => standing.team).map(team => team.name)
     == ranked.map(standing => standing.team.name)
+  prove if entries.all_distinct(entry => entry.key) { teams.all_distinct(team => team.key) }
+  proof permutation_distinct(ranked.map(standing => standing.team), teams, team => team.key)
   ranked
 }
 

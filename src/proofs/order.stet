@@ -37,3 +37,14 @@ proof fn same_count(keys: [(Int, Int)], places: [Int], key: (Int, Int), place: I
     same_count(keys[..keys.size - 1], places[..keys.size - 1], key, place)
   }
 }
+
+pub proof fn sorting_keeps_numbering(sorted: [Int], places: [Int]) {
+  require is_permutation(sorted, places), are_numbered(places)
+  claim are_numbered(sorted)
+
+  prove every place in sorted {
+    sorted.count(other => other < place) == places.count(other => other < place)
+  } by {
+    permutation_filter(sorted, places, other => other < place)
+  }
+}
