@@ -48,6 +48,12 @@ fn ranking_text(options: Options) -> Text {
     }
   }
 
+  claim before games_file.parse(given) {
+    options.games is some(file) and any io.read_text(path, _) returned text {
+      path.display() == file.path().display() and text == given
+    }
+  }
+
   // Each stage is given what the one before it returned, and the report is what comes back.
   claim before stones_file.parse(_, given) {
     last rules_file.parse returned rules and identical(rules, given)
@@ -62,6 +68,33 @@ fn ranking_text(options: Options) -> Text {
 
   claim before report.render(ranked, places, _, _) {
     last tournament.standings returned all and identical(all, ranked) and places == options.places
+  }
+
+  claim before cross_check.check(entries, results, given) {
+    last rules_file.parse returned rules
+      and identical(rules, given)
+      and last stones_file.parse returned teams
+      and identical(teams, entries)
+      and last games_file.parse returned games
+      and identical(games, results)
+  }
+
+  claim before placing.place_in_pools(ranked, results) {
+    cross_check.check returned _
+      and last tournament.standings returned all
+      and identical(all, ranked)
+      and last games_file.parse returned games
+      and identical(games, results)
+  }
+
+  claim before report.render(_, _, pools, seeds) {
+    (if options.games is none {
+      pools.is_empty()
+    } else {
+      last placing.place_in_pools returned placed and identical(placed, pools)
+    })
+      and last overall.seed(pools) returned seeded
+      and identical(seeded, seeds)
   }
 
   // Every stone in the report, whether it counted or not, is fairly charged beside a miss.
