@@ -1,7 +1,8 @@
 # draw-shot
 
 Ranks curling teams by their stones' mean distance from the pin. It triangulates stones that cover the
-pin, drops each team's worst results, and shows which stones counted.
+pin, drops each team's worst results, and shows which stones counted. Given the games' results, it
+also prints the standings.
 
     stet build
     tmp/main example/rules.txt example/stones.csv
@@ -38,9 +39,12 @@ and exits with 1. It exits with 2 for a wrong option or an unreadable file, 3 if
     drop 1 of 2-11    # how many worst results to drop, by the number thrown
     drop 2 of 12+
 
-Every setting is required. A `drop` line is for one number (`8`), a range (`2-11`) or an open range
+Each of those is required. A `drop` line is for one number (`8`), a range (`2-11`) or an open range
 (`12+`), and no two may overlap. Use any one unit throughout, with numbers of up to 1,000,000 and six
 decimals. The charge for a miss has to be more than the radius.
+
+One more line is optional: `stones N per game`, where N is a whole number from 1. With `--games`, each
+team then has to have exactly N stones for every game that it played. Otherwise it has no effect.
 
 ## The stones file
 
@@ -67,6 +71,48 @@ A stone whose distance, with the radius added, is more than the charge for a mis
 it would have been dropped. It's never capped, so correct the reading or enter `miss`. A wrong charge
 that is above the radius and every stone can't be noticed.
 
+## The standings
+
+`--games FILE` names a CSV with a row for each game, such as example/games.csv:
+
+    game,winner,loser
+    G1,Italy,Sweden
+    G2,Sweden,Italy
+
+`game` is any name that neither team's other games have, and teams may meet more than once. A `pool`
+column is optional. The stones file's rules on columns, blank rows, line breaks and equal names apply.
+
+    tmp/main example/rules.txt example/stones.csv --games example/games.csv
+
+That prints this table, and then the report above:
+
+    Standings
+    Place  Team    Won  Lost   Mean
+        1  Sweden    1     1  19.00
+        2  Italy     1     1  19.00  behind Sweden on mean
+
+In each pool, or among all teams without that column, the first step that separates two teams decides:
+
+1. **More wins,** then fewer losses.
+2. **Head-to-head,** among all the teams that are level. It's skipped unless every two of them have met
+   equally often. They're ordered by wins in the games among just those teams, and any that are still
+   level repeat this among just themselves, until it separates no more.
+3. **The better rank by mean.** Head-to-head isn't tried again afterwards.
+4. **Best stone.** The counted stones' unrounded distances are compared, best against best, second
+   against second, as far as both teams have them. The first smaller one wins.
+
+Teams that are still level share a place, as in 1, 2, 2, 4, and are listed in the ranking's order. Places
+don't change ranks. A line ends with what parts it from the team above: `behind X on head-to-head`,
+`behind X on mean`, `behind X on best stone` or `tied with X`. It has no remark if wins, losses or the
+place in a pool decided.
+
+With a `pool` column, each pool has a table headed `Pool NAME`. Two or more also get an `Overall` table,
+for seeding, which goes by the better place in one's own pool and then steps 3 and 4.
+
+In the games file, a missing column, a blank cell in one of its four columns, a team playing itself, a
+team's second game of one name, a team in a second pool, and no games at all are problems. So is a team
+that's in only one of the two files, which is how a misspelling shows.
+
 ## Precision
 
 Means are compared as fractions, never as printed. Between teams with no triangulated stone that counts,
@@ -74,6 +120,10 @@ that's exact. A triangulated distance is usually irrational, so it's rounded up 
 one team beats another only if its mean is smaller by 1e-30 or more. A team's rank is one more than the
 number of teams that beat it. So teams whose true means are within 2e-30 may be tied, and if a third is
 that close too, they may be in either order. Whether a position covers the pin is decided exactly.
+
+Best stone compares the same thirty decimals. Of two teams with one rank, the one that fewer teams beat on
+best stone goes ahead. That's step 4 exactly, except that a third team may part two whose stones match as
+far as both have them, if their means differ by less than 1e-30.
 
 ## What's proved and what's tested
 
@@ -90,22 +140,32 @@ Proved, for any run that doesn't crash:
   team, a name and one measurement that can be resolved and is no farther than a miss, and none is there
   twice. Which spellings count as the same name is only tested. So is accepting a well-formed CSV and
   header.
-- **Lines.** No cell of an accepted stones file holds a line break. That each line is therefore one row,
+- **Lines.** No cell of an accepted stones or games file holds a line break. That each line is therefore one row,
   by the CSV library's reading, is only tested.
 - **Misses.** In a report, no stone is charged more than a miss, whether it counted or not, and one that
   covers the pin is charged less.
 - **Drops.** No two rows of the drop table overlap, and the table turns a row down only for a real
   overlap. A team loses exactly as many stones as its row says. Each of its stones is either counted or
   dropped, and none that counts is worse than one that's dropped.
-- **Ranks.** Once both files are read, the tournament is ranked exactly when the table has a row for
+- **Ranks.** Once the files are accepted, the tournament is ranked exactly when the table has a row for
   every team that leaves it a stone. Each team is listed once, in order of rank, with the exact mean of
   its counted stones. Ranks are as Precision describes, so a team that beats another is ahead of it, and
   no team is behind one whose mean is the same or larger. Those means are of the distances as charged.
   Of two teams with no triangulated stone that counts, and up to a trillion stones each, one is ahead
   exactly when its true mean is smaller.
-- **Output.** A report is printed only if every step above succeeded, on the whole of the two files that
-  were named, and no line of the rules file was refused. It's made from those standings, and if the
-  command then exits with 0, all of it was written.
+- **Games.** Once the games file's CSV and header have been read, it's accepted exactly when it has a
+  game, none of its four cells is blank, and no team plays itself, has two games of one name or is in two
+  pools. Each row that isn't blank gives exactly one win and one loss, to the teams that it names. The two
+  files are accepted together exactly when they have the same teams, with any `stones N per game` met.
+- **Places.** Each team is placed once, in its own pool. A table is in order of place, and a place is one
+  more than the number of teams ahead. A team with more wins, or as many and fewer losses, is ahead, and
+  where just two are level on those, so is the one that won more of their meetings. Of teams that the
+  games leave level, the better rank is ahead, and with one rank, a team that wins on best stone. With
+  two or more pools, each team is in the overall order once, by its place in its pool and then those
+  same two steps.
+- **Output.** A report is printed only if every step above succeeded, on the whole of the files that
+  were named, and no line of the rules file was refused. It's made from those ranks and places, and if
+  the command then exits with 0, all of it was written.
 - **Rounding.** A mean or a distance, as charged, is rounded to the nearest for printing, with halves
   going up. Writing out its digits is only tested.
 
@@ -113,11 +173,18 @@ Checked on every call: the library's square root, which isn't proved. A wrong on
 
 Only tested:
 - that each line of the rules file sets what it says, and that a bad line is refused
-- the report's layout: that each rank, mean, remark and stone is printed in the right place
+- head-to-head among three or more teams, as a whole. It's proved of the step by itself that it's skipped
+  unless they've met equally often, that more wins among them come first, and that it goes on until it
+  separates no more, but not which way a repeat parts them
+- that teams that no step separates share a place, and that no place depends on the order of the rows
+- the order of the pools, and that each is named as it was first written
+- the report's layout: that each place, rank, mean, remark and stone is printed in the right place
 - the order of tied teams, and which of several equally bad stones is dropped
 - the wording of problems, and the exit codes other than 0
 - that no input crashes the program
 
 test/reference.py compares the built program's whole report with a separate 60-digit model, on random
-tournaments under random rules, on teams that are only 1e-12 apart, and on 100,000 stones. test/sizes.py
-tries files with 200,000 teams, stones or columns.
+tournaments under random rules, on teams that are only 1e-12 apart, and on 100,000 stones. test/standings.py
+compares the standings with another model, on random tournaments with their rows in two orders.
+test/sizes.py tries files with 200,000 teams, stones, games or columns, and a head-to-head that's repeated
+300 times.

@@ -1,0 +1,3 @@
+game,winner,loser
+G1,Italy,Sweden
+G2,Sweden,Italy
