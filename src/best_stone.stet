@@ -58,18 +58,13 @@ fn count_beating(best_first: [List<Distance>], team: [Distance]) -> Int {
     stones_are_ordered(a, b, team)
   }
 
-  count = best_first.partition_point(other => beats(other, team))
-  prove best_first[..count].all(other => is_better(other, team))
-  prove not best_first[count..].any(other => is_better(other, team))
-  count
+  best_first.partition_point(other => beats(other, team))
 }
 
 fn beats(a: [Distance], b: [Distance]) -> Bool {
   claim result == is_better(a, b)
 
   for at in 0..min(a.size, b.size) {
-    invariant is_better(a, b) == is_better(a[at..], b[at..])
-
     if a[at] != b[at] { return a[at] < b[at] }
   }
 

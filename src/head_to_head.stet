@@ -30,7 +30,6 @@ pub fn separate(places: [Int], beaten: [List<Size>]) -> List<Int> {
   takes_part = in_even_groups(places, beaten)
   var current = copy places
   loop {
-    invariant current.size == places.size
     invariant every a in 0..places.size {
       every b in 0..places.size {
         (if places[a] < places[b] { current[a] < current[b] })

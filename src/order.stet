@@ -22,7 +22,6 @@ pub fn refine(places: [Int], scores: [Int]) -> List<Int> {
   keys = List.filled_by(places.size, team => (places[team], scores[team]))
   best_first = keys.sorted()
   refined = keys.map(key => 1 + count_before(best_first, key))
-  prove every a in 0..keys.size { refined[a] == 1 + keys.count(other => other < keys[a]) }
   proof counts_follow_keys(keys, refined)
   refined
 }
@@ -33,7 +32,6 @@ fn count_before(best_first: [(Int, Int)], key: (Int, Int)) -> Int {
 
   count = best_first.partition_point(other => other < key)
   prove best_first[..count].all(other => other < key)
-  prove not best_first[count..].any(other => other < key)
   count
 }
 

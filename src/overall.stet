@@ -31,10 +31,7 @@ pub fn seed(pools: [Pool]) -> List<Seed> {
   seeds = List.filled_by(lines.size, at => Seed { line: lines[at], place: places[at] })
   prove seeds.map(seeded => seeded.line) == lines and seeds.map(seeded => seeded.place) == places
 
-  spec unsorted = seeds
   best_first = seeds.sorted_by(seeded => seeded.place)
-  proof permutation_map(best_first, unsorted, seeded => seeded.line)
-  proof permutation_map(best_first, unsorted, seeded => seeded.place)
   proof sorting_keeps_numbering(best_first.map(seeded => seeded.place), places)
   best_first
 }

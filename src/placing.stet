@@ -180,14 +180,8 @@ fn place(teams: [Contender]) -> List<Placed> {
   }
 
   prove lines.map(line => line.team) == teams and lines.map(line => line.place) == places
-  prove every a in lines {
-    every b in lines { follow_the_steps(a, b, teams) }
-  }
 
-  spec unsorted = lines
   best_first = lines.sorted_by(line => line.place)
-  proof permutation_map(best_first, unsorted, line => line.team)
-  proof permutation_map(best_first, unsorted, line => line.place)
   proof sorting_keeps_numbering(best_first.map(line => line.place), places)
   best_first
 }

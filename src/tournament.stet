@@ -53,7 +53,6 @@ pub fn standings(entries: [Entry], rules: Rules) -> List<Standing> {
   proof permutation_map(ranked.map(standing => standing.team), teams, team => team.name)
   prove ranked.map(standing => standing.team).map(team => team.name)
     == ranked.map(standing => standing.team.name)
-  prove if entries.all_distinct(entry => entry.key) { teams.all_distinct(team => team.key) }
   proof permutation_distinct(ranked.map(standing => standing.team), teams, team => team.key)
   ranked
 }

@@ -19,13 +19,6 @@ proof fn stones_are_ordered(a: [Distance], b: [Distance], c: [Distance]) {
   claim are_in_order(a, b, c)
 
   if a.size > 0 and b.size > 0 and c.size > 0 { stones_are_ordered(a[1..], b[1..], c[1..]) }
-  if a.size > 0 and b.size > 0 { never_both_better(a, b) }
-}
-
-proof fn never_both_better(a: [Distance], b: [Distance]) {
-  claim not (is_better(a, b) and is_better(b, a))
-
-  if a.size > 0 and b.size > 0 { never_both_better(a[1..], b[1..]) }
 }
 
 spec fn counts_follow_stones(teams: [List<Distance>], a: [Distance], b: [Distance]) -> Bool {
@@ -38,6 +31,5 @@ proof fn better_has_fewer_above(teams: [List<Distance>], a: List<Distance>, b: [
   require teams.has(a)
   claim counts_follow_stones(teams, a, b)
 
-  never_both_better(a, a)
   prove every other in teams { are_in_order(other, a, b) } by { stones_are_ordered(other, a, b) }
 }

@@ -26,8 +26,6 @@ proof fn two_way_tie_is_even(
   claim places[a] == places[b] and is_even(places[a], places, beaten)
   claim level_wins(a, places, beaten) > level_wins(b, places, beaten)
 
-  prove every at in 0..teams.size { (places[at] == places[a]) == (at == a or at == b) }
-
   same_wins(beaten[a], teams[a].tally.beaten, teams, places, a, b)
   same_wins(beaten[b], teams[b].tally.beaten, teams, places, b, a)
   prove all_met(places[a], times_met(a, b, beaten), places, beaten)
