@@ -123,7 +123,7 @@ that close too, they may be in either order. Whether a position covers the pin i
 
 Best stone compares the same thirty decimals. Of two teams with one rank, the one that fewer teams beat on
 best stone goes ahead. That's step 4 exactly, except that a third team may part two whose stones match as
-far as both have them, if their means differ by less than 1e-30.
+far as both have them, if their means differ, but by less than 1e-30.
 
 ## What's proved and what's tested
 
