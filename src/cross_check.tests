@@ -1,9 +1,9 @@
 import ./games_file
-import ./samples { sample_rules }
+import ./samples { draws, sample_rules }
 import ./stones_file
 
 fn problems_in(stones: Str, games: Str, stones_per_game: Size? = none) -> List<Text> {
-  entries = stones_file.parse("team,stone,pin,a,b\n{stones}", sample_rules)
+  entries = stones_file.parse(draws([stones]), sample_rules)
   results = games_file.parse("game,winner,loser\n{games}")
   rules = Rules { ..sample_rules, stones_per_game }
   check(entries, results, rules) catch e { return e.describe("s", "g") }

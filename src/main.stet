@@ -12,7 +12,7 @@ import ./problems { Problems }
 import ./report { Places }
 import ./rules { Rules }
 import ./rules_file
-import ./stones_file { Entry }
+import ./stones_file { Entry, StonesFile }
 import ./tournament
 
 // Ranks curling teams by their mean distance from the pin, less each team's worst stones.
@@ -43,8 +43,8 @@ fn ranking_text(options: Options) -> Text {
   }
 
   claim before stones_file.parse(given, _) {
-    any io.read_text(path, _) returned text {
-      path.display() == options.stones.path().display() and text == given
+    given.size == 1 and any io.read_text(path, _) returned text {
+      path.display() == options.stones.path().display() and text == given[0].text
     }
   }
 
@@ -109,11 +109,14 @@ fn ranking_text(options: Options) -> Text {
   claim if succeeds { last report.render returned text and text == result }
 
   rules_text = io.read_text(options.rules.path())
-  stones_text = io.read_text(options.stones.path())
+  stones = StonesFile { name: options.stones.text(), text: io.read_text(options.stones.path()) }
   games = if options.games is some(file) { some((file, io.read_text(file.path()))) } else { none }
 
   rules = rules_file.parse(rules_text) catch e { fail refusal(options.rules, e) }
-  entries = stones_file.parse(stones_text, rules) catch e { fail refusal(options.stones, e) }
+  entries = stones_file.parse([stones], rules) catch e {
+    fail Refusal { messages: e.describe([options.stones.text()]) }
+  }
+
   results = if games is some((file, text)) {
     some(checked_results(text, entries, rules, games: file, stones: options.stones))
   } else {

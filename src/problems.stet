@@ -16,3 +16,11 @@ pub fn Problems.describe(self, file: Str) -> List<Text> {
 }
 
 pub fn whole_file(message: Str) -> Problems { Problems { all: [Problem { line: none, message }] } }
+
+// A problem of one of several files. `file` is its position among them.
+pub data FileProblem { file: Size, problem: Problem }
+pub data FileProblems { all: List<FileProblem> }
+
+pub fn FileProblems.describe(self, names: [Text]) -> List<Text> {
+  @all.map(found => found.problem.describe(names[found.file]))
+}

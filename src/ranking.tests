@@ -3,6 +3,7 @@ import ./scorecard { Stone, drop_worst }
 
 fn team(name: Str, distances: [Length]) -> Team {
   stones = distances.map(distance => Stone {
+    file: 0,
     line: 0,
     label: "",
     measurement: :miss,

@@ -112,12 +112,12 @@ fn remark(standings: [Standing], at: Size, places: Places) -> Text {
   if looks_level { "behind {above.team.name} before rounding" } else { "" }
 }
 
-// Lists the stones in the input's order, to be checked against the official's sheet.
+// Lists the stones in the input's order, to be checked against the official's sheets.
 fn stones_table(standing: Standing, places: Places) -> Text {
   card = standing.team.card
-  rows = card.counted.map(stone => (stone.line, stone_row(stone, "counted", places)))
-    + card.dropped.map(stone => (stone.line, stone_row(stone, "DROPPED", places)))
-  in_order = rows.sorted_by(((line, _)) => line).map(((_, row)) => row)
+  rows = card.counted.map(stone => (stone.file, stone.line, stone_row(stone, "counted", places)))
+    + card.dropped.map(stone => (stone.file, stone.line, stone_row(stone, "DROPPED", places)))
+  in_order = rows.sorted_by(((file, line, _)) => (file, line)).map(((_, _, row)) => row)
   unicode.format_table(in_order, [:left, :right])
 }
 

@@ -1,10 +1,10 @@
 import ./lengths { Length, Number, as_distance }
-import ./samples { sample_rules }
+import ./samples { draws, sample_rules }
 import ./stones_file
 import ./tournament
 
 fn report_of(rows: Str, places: Places = 2) -> Text {
-  entries = stones_file.parse("team,stone,pin,a,b\n{rows}", sample_rules)
+  entries = stones_file.parse(draws([rows]), sample_rules)
   render(tournament.standings(entries, sample_rules), places)
 }
 
@@ -19,6 +19,17 @@ test "a team's stones are listed in the input's order, with those that counted" 
       G3    0.00  counted  triangulated from 46.8 and 46.8
 
     """
+}
+
+test "stones are listed by file and then by line, and the last of the worst is dropped" {
+  files = draws(["\n\nA,1,miss,,\nA,2,30,,", "\nA,3,miss,,", "A,4,10,,"])
+  entries = stones_file.parse(files, sample_rules)
+  expect render(tournament.standings(entries, sample_rules), 2).lines()[4..] == [
+    "  1  199.60  counted  miss",
+    "  2   44.20  counted  edge 30",
+    "  3  199.60  DROPPED  miss",
+    "  4   24.20  counted  edge 10",
+  ]
 }
 
 test "a true tie is told apart from means that only print alike" {

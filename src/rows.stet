@@ -1,4 +1,4 @@
-// Finds the stones file's columns by name, and reads what each row says.
+// Finds a stones file's columns by name, and reads what each row says.
 import unicode
 import ./cells { Name, column_named, is_blank, is_cell, key, name_in }
 import ./lengths { Length, Number, read_length }
@@ -7,18 +7,22 @@ import ./records { Record }
 import ./rules { Measurement }
 import ./triangulation { Readings }
 
-// One row's cells, without the spaces around them.
-pub data Row { line: Size, team: Name, stone: Name, pin: Str, a: Str, b: Str }
+// One row's cells, without the spaces around them. `file` is a position among the stones files.
+pub data Row { file: Size, line: Size, team: Name, stone: Name, pin: Str, a: Str, b: Str }
 
 // Where each column is in a row.
 type Columns { team: Size, stone: Size, pin: Size, a: Size, b: Size }
 
 // Leaves out the header, and records whose cells are all blank.
-pub fn rows_of(records: [Record]) -> List<Row> {
+pub fn rows_of(records: [Record], file: Size) -> List<Row> {
   claim if succeeds {
     records.size > 0
       and columns_in(records[0]) returns columns
       and are_rows_of(result, records[1..], columns)
+  }
+
+  claim if succeeds {
+    every row in result { row.file == file }
   }
 
   header = records.first() else fail no_header()
@@ -26,7 +30,7 @@ pub fn rows_of(records: [Record]) -> List<Row> {
   body = records[1..]
   var rows = List<Row>()
   for record in body {
-    if not is_blank(record) { rows.push(columns.row(record)) }
+    if not is_blank(record) { rows.push(columns.row(record, file)) }
   }
 
   rows
@@ -80,11 +84,12 @@ fn no_header() -> Problems {
   whole_file("the first row has to name the columns team,stone,pin,a,b")
 }
 
-fn Columns.row(self, record: Record) -> Row {
+fn Columns.row(self, record: Record, file: Size) -> Row {
   from record
-  claim is_row_of(result, record, self)
+  claim is_row_of(result, record, self) and result.file == file
 
   Row {
+    file,
     line: record.line,
     team: name_in(record.cells[@team]),
     stone: name_in(record.cells[@stone]),

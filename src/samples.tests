@@ -3,7 +3,7 @@ import ./drop_table { DropRow, DropTable }
 import ./games_file { Results }
 import ./ranking { Standing }
 import ./rules { Rules }
-import ./stones_file
+import ./stones_file { StonesFile }
 import ./tournament
 import ./triangulation { FixedPoints, Point }
 
@@ -37,6 +37,16 @@ pub const sample_rules_text = """
   drop 2 of 12+
   """
 
+pub fn one_file(text: Str) -> List<StonesFile> { [StonesFile { name: "f", text }] }
+
+// Gives each text the usual header, and names them d1, d2 and so on.
+pub fn draws(rows: [Text]) -> List<StonesFile> {
+  List.filled_by(rows.size, at => StonesFile {
+    name: "d{at + 1}",
+    text: "team,stone,pin,a,b\n{rows[at]}",
+  })
+}
+
 // `stones` is as in "A 10 20, B 5", with readings from the pin.
 pub fn standings_of(stones: Str) -> List<Standing> {
   var text = "team,stone,pin,a,b\n"
@@ -45,7 +55,7 @@ pub fn standings_of(stones: Str) -> List<Standing> {
     for at in 1..words.size { text.add("{words[0]},{at},{words[at]},,\n") }
   }
 
-  tournament.standings(stones_file.parse(text, sample_rules), sample_rules)
+  tournament.standings(stones_file.parse(one_file(text), sample_rules), sample_rules)
 }
 
 // `games` is as in "AB BC", where A beat B and B beat C. A slash starts another pool.

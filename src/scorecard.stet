@@ -3,8 +3,8 @@ import big { Integer }
 import ./lengths { Distance, last_places }
 import ./rules { Measurement, Rules }
 
-// `line` is where the stone is in the input.
-pub data Stone { line: Size, label: Text, measurement: Measurement, distance: Distance }
+// `file` is a position among the stones files, and `line` is where the stone is in that one.
+pub data Stone { file: Size, line: Size, label: Text, measurement: Measurement, distance: Distance }
 
 // No stone is worse than a miss, and one that covers the pin, even with just its edge, is better.
 pub spec fn Stone.is_fair_beside_miss(self, rules: Rules) -> Bool {

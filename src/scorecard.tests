@@ -3,7 +3,7 @@ import ./lengths { Length, as_distance }
 fn stones_at(distances: [Distance]) -> List<Stone> {
   var stones = List<Stone>()
   for line, distance in distances {
-    stones.push(Stone { line, label: "", measurement: :miss, distance })
+    stones.push(Stone { file: 0, line, label: "", measurement: :miss, distance })
   }
 
   stones

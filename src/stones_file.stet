@@ -1,38 +1,39 @@
-// Reads the stones file, a CSV with one row for each stone thrown. README.md describes it.
+// Reads the stones files, each a CSV with one row for each stone thrown. README.md describes them.
+import ./joined_rows { join }
 import ./lengths { Distance, Number, as_distance, distance_units_per_length_unit, number_text }
-import ./problems { Mistake, Problem, Problems, whole_file }
-import ./records { read_table }
-import ./rows { Row, rows_of }
+import ./problems { FileProblem, FileProblems, Mistake, Problem }
+import ./records { Table, read_table }
+import ./rows { Row }
 import ./rules { Measurement, Rules }
 import ./scorecard { Stone }
 import ./triangulation { Unresolved }
 
-// A team's name as it was first written, and its stones in the file's order.
+pub data StonesFile { name: Text, text: Text }
+
+// A team's name as it was first written, and its stones by file and then by line.
 pub data Entry { name: Text, key: Text, stones: List<Stone> }
 
-// The rows that have been read so far, by the keys of their names.
+// The rows that have been read so far from all the files, by the keys of their names.
 type Sheet {
   entries: Map<Text, Entry> = Map(),
-  lines: Map<(Text, Text), Size> = Map(),
-  problems: List<Problem> = [],
+  lines: Map<(Text, Text), FirstSeen> = Map(),
+  problems: List<FileProblem> = [],
 }
 
-// Returns the teams in the order in which they first appear.
-pub fn parse(text: Str, rules: Rules) -> List<Entry> {
-  claim if succeeds {
-    read_table(text).broken is none and rows_of(read_table(text).records) succeeds
-  }
+type FirstSeen { file: Size, line: Size }
 
-  claim if read_table(text).broken is none and rows_of(read_table(text).records) returns rows {
-    succeeds == (rows.size > 0 and are_sound(rows, rules))
-      and if succeeds { are_entries_of(result, rows, rules) }
+// Returns the teams in the order in which they first appear.
+pub fn parse(files: [StonesFile], rules: Rules) -> List<Entry> {
+  claim if join(tables_in(files)) returns joined {
+    succeeds == (joined.problems.is_empty() and are_sound(joined.rows, rules))
+      and if succeeds { are_entries_of(result, joined.rows, rules) }
   }
 
   claim if succeeds { result.all_distinct(entry => entry.key) }
 
   // No stone is lost or counted twice.
-  claim if succeeds and rows_of(read_table(text).records) returns rows {
-    result.sum(entry => entry.stones.size) == rows.size
+  claim if succeeds {
+    result.sum(entry => entry.stones.size) == join(tables_in(files)).rows.size
   }
 
   claim if succeeds {
@@ -41,20 +42,27 @@ pub fn parse(text: Str, rules: Rules) -> List<Entry> {
     }
   }
 
-  table = read_table(text)
-  if table.records.is_empty() and table.broken is some(problem) { fail Problems { all: [problem] } }
+  tables = tables_in(files)
+  joined = join(tables)
+  sheet = read_rows(joined.rows, rules, files)
+  if not sheet.problems.is_empty() or not joined.problems.is_empty() {
+    // The sort is stable, so a problem that ended a file's search stays below its rows' problems.
+    fail FileProblems { all: (sheet.problems + joined.problems).sorted_by(found => found.file) }
+  }
 
-  all_rows = rows_of(table.records)
-  var sheet = read_rows(all_rows, rules)
-  if table.broken is some(problem) { sheet.problems.push(problem) }
-  if not sheet.problems.is_empty() { fail Problems { all: sheet.problems } }
-  if sheet.entries.is_empty() { fail whole_file("there are no stones") }
-  proof listing_keeps_teams(sheet.entries, all_rows, rules)
+  proof listing_keeps_teams(sheet.entries, joined.rows, rules)
   sheet.entries.values()
 }
 
+fn tables_in(files: [StonesFile]) -> List<Table> {
+  claim result.size == files.size
+  claim every i in 0..files.size { result[i] == read_table(files[i].text) }
+
+  files.map(file => read_table(file.text))
+}
+
 // Every row has its names and a measurement that can be resolved and isn't too far away, and no
-// stone is there twice.
+// stone is there twice, whether in one file or in two.
 spec fn are_sound(rows: [Row], rules: Rules) -> Bool {
   every i in 0..rows.size {
     is_named(rows[i])
@@ -95,14 +103,15 @@ spec fn is_entry_of(entry: Entry, own: [Row], rules: Rules) -> Bool {
 // It has the row's own measurement, and the distance that's due for that.
 spec fn is_stone_of(stone: Stone, row: Row, rules: Rules) -> Bool {
   opaque
-  stone.line == row.line
+  stone.file == row.file
+    and stone.line == row.line
     and stone.label == row.stone.written
     and row.says(stone.measurement)
     and rules.charges(stone.measurement, stone.distance)
     and stone.is_fair_beside_miss(rules)
 }
 
-fn read_rows(rows: [Row], rules: Rules) -> Sheet {
+fn read_rows(rows: [Row], rules: Rules, files: [StonesFile]) -> Sheet {
   claim result.problems.is_empty() == are_sound(rows, rules)
   claim if result.problems.is_empty() { has_teams(result.entries, rows, rules) }
   claim result.entries.values().sum(entry => entry.stones.size) + result.problems.size == rows.size
@@ -114,8 +123,9 @@ fn read_rows(rows: [Row], rules: Rules) -> Sheet {
     invariant if sheet.problems.is_empty() { has_teams(sheet.entries, rows[..at], rules) }
     invariant if sheet.problems.is_empty() { has_ids(sheet.lines, rows[..at]) }
 
-    stone = read_stone(row, rules, edit sheet.lines) catch mistake {
-      sheet.problems.push(Problem { line: row.line, message: mistake.message })
+    stone = read_stone(row, rules, files, edit sheet.lines) catch mistake {
+      problem = Problem { line: row.line, message: mistake.message }
+      sheet.problems.push(FileProblem { file: row.file, problem })
       continue
     }
 
@@ -136,7 +146,7 @@ proof fn listing_keeps_teams(entries: Map<Text, Entry>, rows: [Row], rules: Rule
   claim are_entries_of(entries.values(), rows, rules)
 }
 
-spec fn has_ids(lines: Map<(Text, Text), Size>, rows: [Row]) -> Bool {
+spec fn has_ids(lines: Map<(Text, Text), FirstSeen>, rows: [Row]) -> Bool {
   (every row in rows { lines.has(stone_id(row)) }) and every id, _ in lines {
     any row in rows { stone_id(row) == id }
   }
@@ -149,7 +159,12 @@ fn add_stone(edit entries: Map<Text, Entry>, row: Row, take stone: Stone) {
 }
 
 // `lines` has the line on which each stone was first seen.
-fn read_stone(row: Row, rules: Rules, edit lines: Map<(Text, Text), Size>) -> Stone {
+fn read_stone(
+  row: Row,
+  rules: Rules,
+  files: [StonesFile],
+  edit lines: Map<(Text, Text), FirstSeen>,
+) -> Stone {
   claim succeeds
     == (is_named(row) and not (old lines).has(stone_id(row)) and is_measured(row, rules))
   claim if succeeds { is_stone_of(result, row, rules) }
@@ -159,11 +174,12 @@ fn read_stone(row: Row, rules: Rules, edit lines: Map<(Text, Text), Size>) -> St
   }
 
   id = (row.team.key, row.stone.key)
-  if lines.get(id) is some(first_line) {
-    fail about(row, "this stone is already on line {first_line}")
+  if lines.get(id) is some(first) {
+    of_file = if first.file == row.file { "" } else { " of {files[first.file].name}" }
+    fail about(row, "this stone is already on line {first.line}{of_file}")
   }
 
-  lines[id] = row.line
+  lines[id] = FirstSeen { file: row.file, line: row.line }
   measure(row, rules) catch mistake { fail about(row, mistake.message) }
 }
 
@@ -187,7 +203,7 @@ fn measure(row: Row, rules: Rules) -> Stone {
     }
   }
 
-  Stone { line: row.line, label: row.stone.written, measurement, distance }
+  Stone { file: row.file, line: row.line, label: row.stone.written, measurement, distance }
 }
 
 fn explain(unresolved: Unresolved) -> Text {

@@ -1,17 +1,23 @@
 import ./lengths { Length, as_distance }
-import ./samples { sample_rules }
+import ./samples { draws, one_file, sample_rules }
 import ./triangulation { FixedPoints, Point }
 
 const header = "team,stone,pin,a,b\n"
 const line_break = "a cell has a line break, so look for a stray quote, or put the note on one line"
 
-fn summary(text: Str) -> List<Text> {
-  parse(text, sample_rules)
+fn summary(text: Str) -> List<Text> { summary_of(one_file(text)) }
+
+fn summary_of(files: [StonesFile]) -> List<Text> {
+  parse(files, sample_rules)
     .map(entry => "{entry.name}: {entry.stones.map(stone => rough(stone.distance)).join(" ")}")
 }
 
 fn problems_in(text: Str, rules: Rules = sample_rules) -> List<Text> {
-  _ = parse(text, rules) catch problems { return problems.describe("f") }
+  problems_of(one_file(text), rules)
+}
+
+fn problems_of(files: [StonesFile], rules: Rules = sample_rules) -> List<Text> {
+  _ = parse(files, rules) catch problems { return problems.describe(files.map(file => file.name)) }
   []
 }
 
@@ -86,9 +92,11 @@ test "a reading is charged in full up to a miss, and reported beyond it" (
   rules = Rules { ..sample_rules, radius, miss }
   text = "{header}A,1,miss,,\nA,2,{edge},,\n"
   if edge <= limit {
-    expect parse(text, rules)[0].stones[1].distance == as_distance(edge + rules.radius)
+    expect parse(one_file(text), rules)[0].stones[1].distance == as_distance(edge + rules.radius)
   } else {
-    expect parse(text, rules) fails Problems { all: [Problem { line: 3, .. }] }
+    expect parse(one_file(text), rules) fails FileProblems {
+      all: [FileProblem { file: 0, problem: Problem { line: 3, .. } }],
+    }
   }
 }
 
@@ -111,7 +119,7 @@ test "each line of an accepted file is one stone, unless its cells are blank" {
   first = "{starts[each(0..4)]}1{ends[each(0..7)]}"
   for second in starts.flat_map(start => ends.map(end => "{start}2{end}")) {
     text = "{columns}\n{first}{between}{second}"
-    entries = parse(text, sample_rules) catch _ { continue }
+    entries = parse(one_file(text), sample_rules) catch _ { continue }
     stones = entries.flat_map(entry => entry.stones.map(stone => (stone.line, stone.label)))
     expect (text, stones) == (text, [(2, "1"), (2 + between.count("\n"), "2")])
   }
@@ -155,4 +163,51 @@ test "a damaged file is read or refused, with no panic" (position: u16, insertio
   text = "{header}\"A\",1,20.1,,\nB,1,miss,,\nA,2,,46.8,46.8\n"
   at = Int(position) % text.size
   _ = problems_in("{text[..at]}{insertion}{text[at + 1..]}")
+}
+
+test "a team's stones are put together from files that each have their own header" {
+  files = [
+    StonesFile { name: "x", text: "{header}\nItaly,1,1,,\n" },
+    StonesFile { name: "y", text: "\u{feff}b,a,pin,note,stone,team\r\n,,2,,1,Japan\r\n" },
+    StonesFile { name: "z", text: "stone,team,pin,a,b\n2,JAPAN,3,,\n2,italy,4,," },
+  ]
+
+  expect summary_of(files) == ["Italy: 15.2 18.2", "Japan: 16.2 17.2"]
+}
+
+test "problems are listed file by file, and one that ends a search ends only its own" {
+  files = draws(["A,1,5,,\n,2,5,,\nA,3\n,4,5,,\n", "", "A,5,5,,\n", "A,6,,1,1\n"])
+    + [StonesFile { name: "x", text: "A,7,5,,\nA,8\n" }, StonesFile { name: "y", text: "\"a\nb\"" }]
+  expect problems_of(files) == [
+    "d1:3: a row needs both a team and a name for the stone",
+    "d1:4: a row has a different number of cells than the header",
+    "d2: there are no stones",
+    "d4:2: A, 6: can't triangulate a = 1, b = 1: no position fits both readings",
+    "x: the first row has to name the columns team,stone,pin,a,b",
+    "y:1: {line_break}",
+  ]
+}
+
+test "a file with no stones is refused, wherever it is among others" {
+  var rows: List<Text> = ["A,1,5,,", "A,2,5,,", "A,3,5,,"]
+  at = each(0..3)
+  rows[at] = each("", ",,,,\n")
+  expect problems_of(draws(rows)) == ["d{at + 1}: there are no stones"]
+}
+
+test "a stone can't be counted again from another file" {
+  files = draws(["B,1,5,,\nA,G1,5,,", "A,G2,5,,\na,g1,7,,\nA,G2,5,,", "B,G1,5,,\nA,G2,5,,"])
+  expect problems_of(files) == [
+    "d2:3: a, g1: this stone is already on line 3 of d1",
+    "d2:4: A, G2: this stone is already on line 2",
+    "d3:3: A, G2: this stone is already on line 2 of d2",
+  ]
+}
+
+test "a repeated stone is noticed even if its first file has other problems" {
+  expect problems_of(draws(["A,1,,,\nA,2\n", "A,1,5,,"])) == [
+    "d1:2: A, 1: fill in either pin (a reading or 'miss'), or both a and b",
+    "d1:3: a row has a different number of cells than the header",
+    "d2:2: A, 1: this stone is already on line 2 of d1",
+  ]
 }

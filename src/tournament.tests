@@ -5,6 +5,7 @@ import ./scorecard { Stone }
 
 fn misses(name: Str, thrown: Size) -> Entry {
   stones = List.filled_by(thrown, line => Stone {
+    file: 0,
     line,
     label: "",
     measurement: :miss,
@@ -32,6 +33,7 @@ test "every team that the table can't score is reported" {
 
 fn at_distances(name: Str, distances: [Length]) -> Entry {
   stones = distances.map(distance => Stone {
+    file: 0,
     line: 0,
     label: "",
     measurement: :miss,

@@ -1,0 +1,49 @@
+// Puts the rows of several stones files one after another, each read by its own file's header.
+import ./problems { FileProblem, Problem, Problems }
+import ./records { Table }
+import ./rows { Row, rows_of }
+
+// `problems` are those that kept a file from being read to its end, or from having a stone. The
+// rows above such a problem are still there, so that they can be checked too.
+pub data Joined { rows: List<Row>, problems: List<FileProblem> }
+
+pub fn join(tables: [Table]) -> Joined {
+  claim result.problems.is_empty() == every file in 0..tables.size {
+    tables[file].broken is none and rows_of(tables[file].records, file) returns own and own.size > 0
+  }
+
+  // The files are in the order given, each with all of its own rows and no others.
+  claim result.rows.sorted((a, b) => a.file < b.file)
+  claim every row in result.rows { row.file < tables.size }
+  claim if result.problems.is_empty() {
+    every file in 0..tables.size {
+      rows_of(tables[file].records, file) returns own
+        and result.rows.filter(row => row.file == file) == own
+    }
+  }
+
+  var rows = List<Row>(), problems = List<FileProblem>()
+  for file, table in tables {
+    own = rows_in(table, file) catch e {
+      problems.append(e.all.map(problem => FileProblem { file, problem }))
+      continue
+    }
+
+    if table.broken is some(problem) {
+      problems.push(FileProblem { file, problem })
+    } else if own.is_empty() {
+      problem = Problem { line: none, message: "there are no stones" }
+      problems.push(FileProblem { file, problem })
+    }
+
+    rows.append(own)
+  }
+
+  Joined { rows, problems }
+}
+
+// If the header itself is broken, that's the problem, and not its missing columns.
+fn rows_in(table: Table, file: Size) -> List<Row> {
+  if table.records.is_empty() and table.broken is some(problem) { fail Problems { all: [problem] } }
+  rows_of(table.records, file)
+}
