@@ -1,16 +1,21 @@
-// Checks the stones file and the games file against each other.
+// Checks the stones files and the games file against each other.
 import ./games_file { Results }
-import ./problems { Problem, Problems }
+import ./problems { FileProblem, FileProblems, Problem, Problems }
 import ./rules { Rules }
 import ./stones_file { Entry }
 
-// `without_stones` has lines of the games file, and the others are problems of the stones file.
-pub data Mismatch { without_games: Problems, without_stones: Problems, miscounted: Problems }
+// `without_stones` has lines of the games file, and each of the others is a problem of the first
+// stones file that has the team.
+pub data Mismatch {
+  without_games: FileProblems,
+  without_stones: Problems,
+  miscounted: FileProblems,
+}
 
-pub fn Mismatch.describe(self, stones_name: Str, games_name: Str) -> List<Text> {
-  @without_games.describe(stones_name)
+pub fn Mismatch.describe(self, stones_names: [Text], games_name: Str) -> List<Text> {
+  @without_games.describe(stones_names)
     + @without_stones.describe(games_name)
-    + @miscounted.describe(stones_name)
+    + @miscounted.describe(stones_names)
 }
 
 pub fn check(entries: [Entry], results: Results, rules: Rules) {
@@ -20,9 +25,9 @@ pub fn check(entries: [Entry], results: Results, rules: Rules) {
       and counts_match(entries, results, rules))
 
   found = Mismatch {
-    without_games: Problems { all: without_games(entries, results) },
+    without_games: FileProblems { all: without_games(entries, results) },
     without_stones: Problems { all: without_stones(entries, results) },
-    miscounted: Problems { all: miscounted(entries, results, rules) },
+    miscounted: FileProblems { all: miscounted(entries, results, rules) },
   }
 
   if found.without_games.all.size + found.without_stones.all.size + found.miscounted.all.size > 0 {
@@ -48,14 +53,16 @@ spec fn counts_match(entries: [Entry], results: Results, rules: Rules) -> Bool {
   }
 }
 
-fn without_games(entries: [Entry], results: Results) -> List<Problem> {
+fn without_games(entries: [Entry], results: Results) -> List<FileProblem> {
   claim result.is_empty() == all_have_games(entries, results)
 
-  var problems = List<Problem>()
+  var problems = List<FileProblem>()
   for entry in entries {
     if not results.teams.has(entry.key) {
       message = "{entry.name} has stones, but isn't in the games file"
-      problems.push(Problem { line: entry.stones[0].line, message })
+      first = entry.stones[0]
+      problem = Problem { line: first.line, message }
+      problems.push(FileProblem { file: first.file, problem })
     }
   }
 
@@ -77,18 +84,19 @@ fn without_stones(entries: [Entry], results: Results) -> List<Problem> {
   problems
 }
 
-fn miscounted(entries: [Entry], results: Results, rules: Rules) -> List<Problem> {
+fn miscounted(entries: [Entry], results: Results, rules: Rules) -> List<FileProblem> {
   claim result.is_empty() == counts_match(entries, results, rules)
 
   per_game = rules.stones_per_game else return []
-  var problems = List<Problem>()
+  var problems = List<FileProblem>()
   for entry in entries {
     tally = results.teams.get(entry.key) else continue
     due = i128(per_game) * i128(tally.played())
     if entry.stones.size != due {
       message = "{entry.name} has {entry.stones.size.with_noun("stone", "stones")} "
         + "for {tally.played().with_noun("game", "games")}, and should have {due}"
-      problems.push(Problem { line: none, message })
+      problem = Problem { line: none, message }
+      problems.push(FileProblem { file: entry.stones[0].file, problem })
     }
   }
 

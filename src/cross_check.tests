@@ -3,10 +3,14 @@ import ./samples { draws, sample_rules }
 import ./stones_file
 
 fn problems_in(stones: Str, games: Str, stones_per_game: Size? = none) -> List<Text> {
-  entries = stones_file.parse(draws([stones]), sample_rules)
+  problems_among([stones], ["s"], games, stones_per_game)
+}
+
+fn problems_among(stones: [Text], names: [Text], games: Str, stones_per_game: Size?) -> List<Text> {
+  entries = stones_file.parse(draws(stones), sample_rules)
   results = games_file.parse("game,winner,loser\n{games}")
   rules = Rules { ..sample_rules, stones_per_game }
-  check(entries, results, rules) catch e { return e.describe("s", "g") }
+  check(entries, results, rules) catch e { return e.describe(names, "g") }
   []
 }
 
@@ -50,4 +54,20 @@ test "the largest number of stones for each game doesn't overflow" {
   games = List.filled_by(1000, game => "{game},A,B").join("\n")
   expect problems_in("A,1,5,,\nB,1,5,,\n", games, 1 << 56)[0]
     == "s: A has 1 stone for 1,000 games, and should have 72057594037927936000"
+}
+
+test "a team's problem is reported against the first stones file that has it" {
+  stones: List<Text> = [
+    "A,1,5,,\n",
+    "A,2,5,,\nB,1,5,,\nX,1,5,,\nX,2,5,,\n",
+    "X,3,5,,\nY,1,5,,\nB,2,5,,\nB,3,5,,\nC,1,5,,\n",
+  ]
+
+  expect problems_among(stones, ["fri", "sat", "sun"], "1,A,B\n1,C,D\n", 2) == [
+    "sat:4: X has stones, but isn't in the games file",
+    "sun:3: Y has stones, but isn't in the games file",
+    "g:3: D has games, but isn't in the stones file",
+    "sat: B has 3 stones for 1 game, and should have 2",
+    "sun: C has 1 stone for 1 game, and should have 2",
+  ]
 }

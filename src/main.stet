@@ -137,7 +137,7 @@ fn checked_results(
 ) -> Results {
   results = games_file.parse(text) catch e { fail refusal(games, e) }
   cross_check.check(entries, results, rules) catch e {
-    fail Refusal { messages: e.describe(stones.text(), games.text()) }
+    fail Refusal { messages: e.describe([stones.text()], games.text()) }
   }
 
   results
