@@ -1,4 +1,4 @@
-// draw-shot RULES STONES [--games FILE]
+// draw-shot RULES STONES... [--games FILE]
 //
 // Reads the official's files, and prints either the ranking or what's wrong with them.
 import cli
@@ -18,10 +18,12 @@ import ./tournament
 // Ranks curling teams by their mean distance from the pin, less each team's worst stones.
 data Options {
   rules: cli.File,     // the radius, fixed points, charge for a miss and drop table
-  stones: cli.File,    // a CSV with the columns team,stone,pin,a,b
+  stones: FileNames,   // one or more CSVs with the columns team,stone,pin,a,b, in order
   games: cli.File?,    // a CSV with the columns game,winner,loser and perhaps pool, for standings
   places: Places = 2,  // decimal places to print, which never affect the ranking
 }
+
+type FileNames = List<cli.File> where it.size > 0
 
 Options is cli.Cli {
   rules as "RULES", stones as "STONES", games as "--games FILE", places as "--places N"
@@ -34,6 +36,8 @@ fn refusal(file: cli.File, problems: Problems) -> Refusal {
   Refusal { messages: problems.describe(file.text()) }
 }
 
+fn names_of(files: [cli.File]) -> List<Text> { files.map(file => copy file.text()) }
+
 fn ranking_text(options: Options) -> Text {
   // Each reader is given the whole of its own file.
   claim before rules_file.parse(given) {
@@ -43,8 +47,10 @@ fn ranking_text(options: Options) -> Text {
   }
 
   claim before stones_file.parse(given, _) {
-    given.size == 1 and any io.read_text(path, _) returned text {
-      path.display() == options.stones.path().display() and text == given[0].text
+    given.size == options.stones.size and every i in 0..given.size {
+      any io.read_text(path, _) returned text {
+        path.display() == options.stones[i].path().display() and text == given[i].text
+      }
     }
   }
 
@@ -109,12 +115,13 @@ fn ranking_text(options: Options) -> Text {
   claim if succeeds { last report.render returned text and text == result }
 
   rules_text = io.read_text(options.rules.path())
-  stones = StonesFile { name: options.stones.text(), text: io.read_text(options.stones.path()) }
+  stones =
+    options.stones.map(file => StonesFile { name: file.text(), text: io.read_text(file.path()) })
   games = if options.games is some(file) { some((file, io.read_text(file.path()))) } else { none }
 
   rules = rules_file.parse(rules_text) catch e { fail refusal(options.rules, e) }
-  entries = stones_file.parse([stones], rules) catch e {
-    fail Refusal { messages: e.describe([options.stones.text()]) }
+  entries = stones_file.parse(stones, rules) catch e {
+    fail Refusal { messages: e.describe(names_of(options.stones)) }
   }
 
   results = if games is some((file, text)) {
@@ -133,11 +140,11 @@ fn checked_results(
   entries: [Entry],
   rules: Rules,
   games: cli.File,
-  stones: cli.File,
+  stones: [cli.File],
 ) -> Results {
   results = games_file.parse(text) catch e { fail refusal(games, e) }
   cross_check.check(entries, results, rules) catch e {
-    fail Refusal { messages: e.describe([stones.text()], games.text()) }
+    fail Refusal { messages: e.describe(names_of(stones), games.text()) }
   }
 
   results
