@@ -109,8 +109,8 @@ def expected_output(rules, teams, places):
     return table + [line for name in order for line in details[name]]
 
 
-def run_program(rules, rows, places):
-    """The settings and the columns are in a new order each time."""
+def run_program(rules, files, places):
+    """The settings, and each file's columns, are in a new order each time."""
     (ax, ay), (bx, by) = rules.points
     settings = [f"radius {rules.radius}", f"miss {rules.miss}"]
     settings += [f"point a {ax} {ay}", f"point b {bx} {by}"]
@@ -120,35 +120,41 @@ def run_program(rules, rows, places):
     with open("rules", "w") as file:
         file.write("\n".join(rng.sample(settings, len(settings))))
 
-    columns = rng.sample(["team", "stone", "pin", "a", "b", "note"], 6)
-    with open("stones", "w") as file:
-        writer = csv.DictWriter(file, columns)
-        writer.writeheader()
-        writer.writerows(rows)
-    command = [os.environ["PROGRAM"], "rules", "stones", "--places", str(places)]
+    for name, rows in files.items():
+        columns = rng.sample(["team", "stone", "pin", "a", "b", "note"], 6)
+        with open(name, "w") as file:
+            writer = csv.DictWriter(file, columns)
+            writer.writeheader()
+            writer.writerows(rows)
+    command = [os.environ["PROGRAM"], "rules", *files, "--places", str(places)]
     return subprocess.run(command, capture_output=True, text=True)
 
 
-def check(rules, team_count, stone_count, spread, places=4, throw=throw):
-    teams, rows, refused = {}, [], []
+def check(rules, team_count, stone_count, spread, places=4, throw=throw, file_count=1):
+    teams, files, refused = {}, {}, []
+    starts = {0, *rng.sample(range(1, stone_count), file_count - 1)}
     for number in range(stone_count):
+        if number in starts:
+            # The names count down, so that their own order isn't the one that they're given in.
+            file = f"stones{file_count - len(files)}"
+            rows = files[file] = []
         name = f"T{rng.randrange(team_count)}"
         cells, description, distances = throw(rules, spread)
         written = rng.choice([name, f" {name.lower()} "]) if name in teams else name
         rows.append({"team": written, "stone": f"S{number}", **cells})
         if len(distances) != 1:
-            refused.append((str(len(rows) + 1), "both" if distances else "n"))
+            refused.append((f"{file}:{len(rows) + 1}", "both" if distances else "n"))
             seen["both" if distances else "neither"] += 1
         elif distances[0] > rules.miss:
             distance, miss = plain(distances[0]), plain(rules.miss)
             excess = f"{distance}, is more than the charge for a miss, {miss},"
-            refused.append((str(len(rows) + 1), excess))
+            refused.append((f"{file}:{len(rows) + 1}", excess))
             seen["too far"] += 1
         else:
             teams.setdefault(name, []).append(Stone(f"S{number}", distances[0], description))
 
     unfit = [name for name, stones in teams.items() if drops_for(rules, len(stones)) is None]
-    run = run_program(rules, rows, places)
+    run = run_program(rules, files, places)
     if rules.miss <= rules.radius:
         seen["small miss"] += 1
         assert (run.returncode, run.stdout) == (1, ""), run
@@ -156,7 +162,7 @@ def check(rules, team_count, stone_count, spread, places=4, throw=throw):
         assert reported == [(plain(rules.miss), plain(rules.radius))], run.stderr
     elif refused:
         assert (run.returncode, run.stdout) == (1, ""), run
-        problem = r"^stones:(\d+): .* (?:b = [\d.]+:|distance,) (both|n|.* miss, [\d.]+,)"
+        problem = r"^(stones\d+:\d+): .* (?:b = [\d.]+:|distance,) (both|n|.* miss, [\d.]+,)"
         reported = re.findall(problem, run.stderr, re.MULTILINE)
         assert reported == refused, (reported, refused)
     elif unfit:
@@ -207,3 +213,12 @@ for case in ["ranked", "tie", "looks level", "both", "neither", "unfit", "small 
 
 # Far larger than any real tournament.
 check(USUAL, 1000, 100_000, 9)
+
+# The stones come in several files.
+seen.clear()
+for _ in range(100):
+    check(USUAL, 8, rng.randint(6, 60), rng.choice([9, 11]), file_count=rng.randint(2, 6))
+    check(USUAL._replace(drops=random_drops()), 8, 40, 5, file_count=rng.randint(2, 40))
+    check(USUAL, 6, rng.randint(4, 20), 3, places=10, throw=close_throw, file_count=4)
+for case in ["ranked", "tie", "looks level", "neither", "unfit"]:
+    assert seen[case] > 0, seen

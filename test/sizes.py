@@ -46,6 +46,17 @@ run = run_program(['A,1,5,,,"' + "x,\n" * SIZE + '"'], "team,stone,pin,a,b,note"
 assert (run.returncode, run.stdout) == (1, "")
 assert run.stderr.startswith("stones:2: a cell has a line break"), run.stderr[:1000]
 
+# Thousands of files print the same as one that has all their rows.
+rows = [f"T{n % 100},{n},{n % 7},," for n in scattered]
+whole = run_program(rows, "team,stone,pin,a,b")
+names = [f"draw{n}" for n in range(1, SIZE // 40)]
+for n, name in enumerate(names, 1):
+    with open(name, "w") as file:
+        file.write("\n".join(["team,stone,pin,a,b", *rows[40 * n : 40 * (n + 1)]]))
+run = run_program(rows[:40], "team,stone,pin,a,b", *names)
+assert (whole.returncode, run.returncode) == (0, 0), run.stderr[:1000]
+assert run.stdout == whole.stdout
+
 
 def places(rows, games, header="game,winner,loser"):
     """Returns the last table before the ranking."""

@@ -2,7 +2,8 @@
 """Compares the standings of the built program, $PROGRAM, with a plain model, on random tournaments.
 
 The model recurses into each group of level teams and compares teams two at a time, which the
-program never does. Every tournament is run twice, with the rows of both files in different orders.
+program never does. Every tournament is run twice, with the rows of both files in different orders, and
+each time it's run again with its stones file cut into parts.
 """
 import os
 import random
@@ -12,7 +13,7 @@ from decimal import ROUND_HALF_UP, Decimal
 from fractions import Fraction
 from itertools import combinations
 
-rng = random.Random(1)
+rng, cut_rng = random.Random(1), random.Random(2)
 seen = Counter()
 RULES = "radius 14\nmiss 200\npoint a 0 61\npoint b 61 0\ndrop 0 of 1-2\ndrop 1 of 3+\n"
 
@@ -110,25 +111,40 @@ class Model:
         return output
 
 
-def run_program(*options):
-    command = [os.environ["PROGRAM"], "rules", "stones", *options]
+def run_program(*arguments):
+    command = [os.environ["PROGRAM"], "rules", *arguments]
     run = subprocess.run(command, capture_output=True, text=True)
     assert (run.returncode, run.stderr) == (0, ""), run.stderr
     return run.stdout
+
+
+def write_stones(name, stones):
+    with open(name, "w") as file:
+        file.write("team,stone,pin,a,b\n")
+        file.writelines(f"{stone.team},{stone.stone},{stone.pin},,\n" for stone in stones)
+
+
+def write_parts(stones):
+    """Cuts the stones into two or more files, and returns their names."""
+    cuts = cut_rng.sample(range(1, len(stones)), cut_rng.randint(1, min(len(stones) - 1, 8)))
+    edges = [0, *sorted(cuts), len(stones)]
+    names = [f"part{number}" for number in cut_rng.sample(range(20), len(edges) - 1)]
+    for name, start, end in zip(names, edges, edges[1:]):
+        write_stones(name, stones[start:end])
+    return names
 
 
 def check(stones, games):
     """Returns each line's place and team, by the table that it's in."""
     with open("rules", "w") as file:
         file.write(RULES)
-    with open("stones", "w") as file:
-        file.write("team,stone,pin,a,b\n")
-        file.writelines(f"{stone.team},{stone.stone},{stone.pin},,\n" for stone in stones)
+    write_stones("stones", stones)
     with open("games", "w") as file:
         file.write(f"game,winner,loser,{'pool' if games[0].pool else 'note'}\n")
         file.writelines(f"{g.game},{g.winner.lower()},{g.loser},{g.pool}\n" for g in games)
 
-    output, ranking = run_program("--games", "games"), run_program()
+    output, ranking = run_program("stones", "--games", "games"), run_program("stones")
+    assert run_program(*write_parts(stones), "--games", "games") == output
     assert output.endswith(ranking), output
     tables = output.removesuffix(ranking)
     lines = [" ".join(line.split()) for line in tables.splitlines()]
