@@ -8,9 +8,8 @@ import ./rows { Row, rows_of }
 pub data Joined { rows: List<Row>, problems: List<FileProblem> }
 
 pub fn join(tables: [Table]) -> Joined {
-  claim result.problems.is_empty() == every file in 0..tables.size {
-    tables[file].broken is none and rows_of(tables[file].records, file) returns own and own.size > 0
-  }
+  claim result.problems.is_empty()
+    == every file in 0..tables.size { is_complete(tables[file], file) }
 
   // The files are in the order given, each with all of its own rows and no others.
   claim result.rows.sorted((a, b) => a.file < b.file)
@@ -24,6 +23,15 @@ pub fn join(tables: [Table]) -> Joined {
 
   var rows = List<Row>(), problems = List<FileProblem>()
   for file, table in tables {
+    invariant problems.is_empty() == every done in 0..file { is_complete(tables[done], done) }
+    invariant every row in rows { row.file < file }
+    invariant if problems.is_empty() {
+      every done in 0..file {
+        rows_of(tables[done].records, done) returns own
+          and rows.filter(row => row.file == done) == own
+      }
+    }
+
     own = rows_in(table, file) catch e {
       problems.append(e.all.map(problem => FileProblem { file, problem }))
       continue
@@ -42,8 +50,17 @@ pub fn join(tables: [Table]) -> Joined {
   Joined { rows, problems }
 }
 
+// It's valid CSV to its end, with the header and at least one row.
+spec fn is_complete(table: Table, file: Size) -> Bool {
+  table.broken is none and rows_of(table.records, file) returns own and own.size > 0
+}
+
 // If the header itself is broken, that's the problem, and not its missing columns.
 fn rows_in(table: Table, file: Size) -> List<Row> {
+  claim if is_complete(table, file) { succeeds }
+  claim if succeeds { rows_of(table.records, file) returns own and result == own }
+  claim if fails problems { problems.all.size > 0 }
+
   if table.records.is_empty() and table.broken is some(problem) { fail Problems { all: [problem] } }
   rows_of(table.records, file)
 }

@@ -25,6 +25,8 @@ pub fn rows_of(records: [Record], file: Size) -> List<Row> {
     every row in result { row.file == file }
   }
 
+  claim if fails problems { problems.all.size > 0 }
+
   header = records.first() else fail no_header()
   columns = columns_in(header)
   body = records[1..]

@@ -1,4 +1,5 @@
 // Reads the stones files, each a CSV with one row for each stone thrown. README.md describes them.
+import ./cells { key }
 import ./joined_rows { join }
 import ./lengths { Distance, Number, as_distance, distance_units_per_length_unit, number_text }
 import ./problems { FileProblem, FileProblems, Mistake, Problem }
@@ -36,6 +37,11 @@ pub fn parse(files: [StonesFile], rules: Rules) -> List<Entry> {
     result.sum(entry => entry.stones.size) == join(tables_in(files)).rows.size
   }
 
+  // Nor can a stone count twice by being in two files, or in a file that's given twice.
+  claim if succeeds {
+    every entry in result { entry.stones.all_distinct(stone => key(stone.label)) }
+  }
+
   claim if succeeds {
     every entry in result {
       every stone in entry.stones { stone.is_fair_beside_miss(rules) }
@@ -51,6 +57,13 @@ pub fn parse(files: [StonesFile], rules: Rules) -> List<Entry> {
   }
 
   proof listing_keeps_teams(sheet.entries, joined.rows, rules)
+  prove every entry in sheet.entries.values() {
+    entry.stones.all_distinct(stone => key(stone.label))
+  } by {
+    own_rows_differ(entry.key, joined.rows)
+    stones_differ(entry, rows_for(entry.key, joined.rows), rules)
+  }
+
   sheet.entries.values()
 }
 
@@ -144,6 +157,23 @@ spec fn has_teams(entries: Map<Text, Entry>, rows: [Row], rules: Rules) -> Bool 
 proof fn listing_keeps_teams(entries: Map<Text, Entry>, rows: [Row], rules: Rules) {
   require has_teams(entries, rows, rules)
   claim are_entries_of(entries.values(), rows, rules)
+}
+
+proof fn own_rows_differ(team: Text, rows: [Row]) {
+  require every i in 0..rows.size {
+    every j in 0..i { stone_id(rows[j]) != stone_id(rows[i]) }
+  }
+
+  claim rows_for(team, rows).all_distinct(row => row.stone.key)
+}
+
+proof fn stones_differ(entry: Entry, own: [Row], rules: Rules) {
+  require is_entry_of(entry, own, rules), own.all_distinct(row => row.stone.key)
+  claim entry.stones.all_distinct(stone => key(stone.label))
+
+  prove every i in 0..own.size { key(entry.stones[i].label) == own[i].stone.key } by {
+    unfold is_stone_of(entry.stones[i], own[i], rules)
+  }
 }
 
 spec fn has_ids(lines: Map<(Text, Text), FirstSeen>, rows: [Row]) -> Bool {
