@@ -32,6 +32,7 @@ pub fn read_table(text: Str) -> Table {
   var reader = csv.reader(text, ','), records = List<Record>()
   spec rows = csv.table_of(csv.without_bom(text, true), ',')
   loop {
+    // The records are the table's first rows, and the reader has the rest.
     invariant records.size <= rows.size and have_cells(records, rows[..records.size])
     invariant rows[records.size..] == csv.table_of(reader.remaining(), ',')
 

@@ -170,10 +170,6 @@ proof fn own_rows_differ(team: Text, rows: [Row]) {
 proof fn stones_differ(entry: Entry, own: [Row], rules: Rules) {
   require is_entry_of(entry, own, rules), own.all_distinct(row => row.stone.key)
   claim entry.stones.all_distinct(stone => key(stone.label))
-
-  prove every i in 0..own.size { key(entry.stones[i].label) == own[i].stone.key } by {
-    unfold is_stone_of(entry.stones[i], own[i], rules)
-  }
 }
 
 spec fn has_ids(lines: Map<(Text, Text), FirstSeen>, rows: [Row]) -> Bool {
