@@ -4,6 +4,10 @@ Ranks curling teams by their stones' mean distance from the pin. It triangulates
 pin, drops each team's worst results, and shows which stones counted. Given the games' results, it
 also prints the standings.
 
+    draw-shot RULES STONES... [--games FILE] [--places N]
+
+To try it:
+
     stet build
     tmp/main example/rules.txt example/stones.csv
 
@@ -26,8 +30,8 @@ That prints:
 `--places N` prints N decimals in place of 2. Tied teams share a rank, as in 1, 2, 2, 4.
 
 If a measurement can't be resolved, or a file has a mistake, it lists the problems, prints no ranking
-and exits with 1. It exits with 2 for a wrong option or an unreadable file, 3 if output was lost, and
-141 if a pipe was closed early.
+and exits with 1. It exits with 2 for a wrong option, an unreadable file or no stones file, 3 if output
+was lost, and 141 if a pipe was closed early.
 
 ## The rules file
 
@@ -46,9 +50,9 @@ decimals. The charge for a miss has to be more than the radius.
 One more line is optional: `stones N per game`, where N is a whole number from 1. With `--games`, each
 team then has to have exactly N stones for every game that it played. Otherwise it has no effect.
 
-## The stones file
+## The stones files
 
-A UTF-8 CSV with a row for each stone. The columns may be in any order, and others are ignored.
+Each is a UTF-8 CSV with a row for each stone. The columns may be in any order, and others are ignored.
 
     team,stone,pin,a,b
     Sweden,G1 Anna,20.1,,
@@ -58,7 +62,7 @@ A UTF-8 CSV with a row for each stone. The columns may be in any order, and othe
     Sweden,G2 Anna,61.3,,
     Italy,G2 Marta,4.8,,
 
-- `stone` is any name that the team's other stones don't have.
+- `stone` is any name that the team's other stones don't have, in this file or any other.
 - `pin` is the reading from the pin to the stone's nearest edge, or `miss`.
 - For a stone that covers the pin, leave `pin` empty. `a` and `b` are the readings from the fixed points
   to its nearest edge.
@@ -71,6 +75,21 @@ A stone whose distance, with the radius added, is more than the charge for a mis
 it would have been dropped. It's never capped, so correct the reading or enter `miss`. A wrong charge
 that is above the radius and every stone can't be noticed.
 
+### A file for each draw
+
+Give as many stones files as there are, after the rules file:
+
+    tmp/main example/rules.txt example/stones.csv example/draw3.csv
+
+Each has its own header and needs at least one stone, and a team needn't be in all of them. A team's
+stones are put together, and the drop table and `stones N per game` apply once, to its total. The files go
+in the order given, and then by line. That settles how a team's name is printed, how its stones are
+listed, which of equally bad stones is dropped, and the order of tied teams. A shell sorts `draw*.csv` with
+draw10.csv before draw2.csv, so number such files from 01.
+
+Problems are listed file by file, each with its own file's name and line. A stone that an earlier file
+already has is one of them, so a sheet that's given twice isn't counted twice.
+
 ## The standings
 
 `--games FILE` names a CSV with a row for each game, such as example/games.csv:
@@ -80,7 +99,7 @@ that is above the radius and every stone can't be noticed.
     G2,Sweden,Italy
 
 `game` is any name that neither team's other games have, and teams may meet more than once. A `pool`
-column is optional. The stones file's rules on columns, blank rows, line breaks and equal names apply.
+column is optional. The stones files' rules on columns, blank rows, line breaks and equal names apply.
 
     tmp/main example/rules.txt example/stones.csv --games example/games.csv
 
@@ -111,7 +130,8 @@ for seeding, which goes by the better place in one's own pool and then steps 3 a
 
 In the games file, a missing column, a blank cell in one of its four columns, a team playing itself, a
 team's second game of one name, a team in a second pool, and no games at all are problems. So is a team
-that's in only one of the two files, which is how a misspelling shows.
+that has stones and no games, or games and no stones, which is how a misspelling shows. A team with no games,
+or with the wrong number of stones, is reported against the first stones file that has it.
 
 ## Precision
 
@@ -134,12 +154,12 @@ Proved, for any run that doesn't crash:
   It's charged that position's true distance, rounded up in the thirtieth decimal. src/geometry.stet
   defines the positions, and proves that they fit both readings. That no other position fits is ordinary
   geometry, and isn't proved.
-- **Stones.** If the stones file is accepted, each row that isn't blank has become exactly one stone, of
+- **Stones.** If the stones files are accepted, each row that isn't blank has become exactly one stone, of
   the team that it names, with the measurement in its own cells and the distance that's due for that.
-  Once the CSV and its header have been read, it's accepted exactly when it has a stone, each stone has a
-  team, a name and one measurement that can be resolved and is no farther than a miss, and none is there
-  twice. Which spellings count as the same name is only tested. So is accepting a well-formed CSV and
-  header.
+  Once each CSV and its header have been read, they're accepted exactly when each file has a stone, each
+  stone has a team, a name and one measurement that can be resolved and is no farther than a miss, and
+  none is there twice, in one file or in two. Which spellings count as the same name is only tested. So is
+  accepting a well-formed CSV and header.
 - **Lines.** No cell of an accepted stones or games file holds a line break. That each line is therefore one row,
   by the CSV library's reading, is only tested.
 - **Misses.** In a report, no stone is charged more than a miss, whether it counted or not, and one that
@@ -155,8 +175,8 @@ Proved, for any run that doesn't crash:
   exactly when its true mean is smaller.
 - **Games.** Once the games file's CSV and header have been read, it's accepted exactly when it has a
   game, none of its four cells is blank, and no team plays itself, has two games of one name or is in two
-  pools. Each row that isn't blank gives exactly one win and one loss, to the teams that it names. The two
-  files are accepted together exactly when they have the same teams, with any `stones N per game` met.
+  pools. Each row that isn't blank gives exactly one win and one loss, to the teams that it names. The stones
+  and games are accepted together exactly when they have the same teams, with any `stones N per game` met.
 - **Places.** Each team is placed once, in its own pool. A table is in order of place, and a place is one
   more than the number of teams ahead. A team with more wins, or as many and fewer losses, is ahead, and
   where just two are level on those, so is the one that won more of their meetings. Of teams that the
@@ -180,11 +200,13 @@ Only tested:
 - the order of the pools, and that each is named as it was first written
 - the report's layout: that each place, rank, mean, remark and stone is printed in the right place
 - the order of tied teams, and which of several equally bad stones is dropped
-- the wording of problems, and the exit codes other than 0
+- that cutting a stones file into parts doesn't change what's printed
+- the wording and order of problems, the file and line that each names, and the exit codes other than 0
 - that no input crashes the program
 
 test/reference.py compares the built program's whole report with a separate 60-digit model, on random
-tournaments under random rules, on teams that are only 1e-12 apart, and on 100,000 stones. test/standings.py
-compares the standings with another model, on random tournaments with their rows in two orders.
-test/sizes.py tries files with 200,000 teams, stones, games or columns, and a head-to-head that's repeated
+tournaments under random rules, in one stones file or several, on teams that are only 1e-12 apart, and on
+100,000 stones. test/standings.py compares the standings with another model, on random tournaments with
+their rows in two orders, and checks that cutting the stones file changes nothing. test/sizes.py tries
+files with 200,000 teams, stones, games or columns, 5,000 stones files, and a head-to-head that's repeated
 300 times.
