@@ -151,54 +151,57 @@ Proved, for any run that doesn't crash:
 - **Distances.** A reading from the pin is charged with the radius added, and a miss at the official's
   distance.
 - **Triangulation.** A stone is accepted exactly when just one of its possible positions covers the pin.
-  It's charged that position's true distance, rounded up in the thirtieth decimal. src/geometry.stet
-  defines the positions, and proves that they fit both readings. That no other position fits is ordinary
-  geometry, and isn't proved.
-- **Stones.** If the stones files are accepted, each row that isn't blank has become exactly one stone, of
-  the team that it names, with the measurement in its own cells and the distance that's due for that.
-  Once each CSV and its header have been read, they're accepted exactly when each file has a stone, each
-  stone has a team, a name and one measurement that can be resolved and is no farther than a miss, and
-  none is there twice, in one file or in two. Which spellings count as the same name is only tested. So is
-  accepting a well-formed CSV and header.
-- **Lines.** No cell of an accepted stones or games file holds a line break. That each line is therefore one row,
-  by the CSV library's reading, is only tested.
+  It's charged that position's true distance, rounded up in the thirtieth decimal. The positions are
+  proved to fit both readings. That no other position fits is ordinary geometry, and isn't proved.
+- **Stones.** In accepted stones files, each row that isn't blank becomes exactly one stone of the team
+  that it names, with that row's measurement. Files with a valid CSV layout and header are accepted
+  exactly when:
+  - each file has a stone
+  - each stone has a team, a name, and one measurement that can be resolved and is no farther than a miss
+  - no team has two stones of one name, in one file or in two
+- **Lines.** No cell of an accepted stones or games file holds a line break.
 - **Misses.** In a report, no stone is charged more than a miss, whether it counted or not, and one that
   covers the pin is charged less.
-- **Drops.** No two rows of the drop table overlap, and the table turns a row down only for a real
-  overlap. A team loses exactly as many stones as its row says. Each of its stones is either counted or
-  dropped, and none that counts is worse than one that's dropped.
-- **Ranks.** Once the files are accepted, the tournament is ranked exactly when the table has a row for
-  every team that leaves it a stone. Each team is listed once, in order of rank, with the exact mean of
-  its counted stones. Ranks are as Precision describes, so a team that beats another is ahead of it, and
-  no team is behind one whose mean is the same or larger. Those means are of the distances as charged.
-  Of two teams with no triangulated stone that counts, and up to a trillion stones each, one is ahead
-  exactly when its true mean is smaller.
-- **Games.** Once the games file's CSV and header have been read, it's accepted exactly when it has a
-  game, none of its four cells is blank, and no team plays itself, has two games of one name or is in two
-  pools. Each row that isn't blank gives exactly one win and one loss, to the teams that it names. The stones
-  and games are accepted together exactly when they have the same teams, with any `stones N per game` met.
-- **Places.** Each team is placed once, in its own pool. A table is in order of place, and a place is one
-  more than the number of teams ahead. A team with more wins, or as many and fewer losses, is ahead, and
-  where just two are level on those, so is the one that won more of their meetings. Of teams that the
-  games leave level, the better rank is ahead, and with one rank, a team that wins on best stone. With
-  two or more pools, each team is in the overall order once, by its place in its pool and then those
-  same two steps.
-- **Output.** A report is printed only if every step above succeeded, on the whole of the files that
-  were named, and no line of the rules file was refused. It's made from those ranks and places, and if
-  the command then exits with 0, all of it was written.
+- **Drops.** A row of the drop table is turned down as an overlap exactly when it overlaps another. A team
+  loses exactly as many stones as its row says. Each of its stones is either counted or dropped, and none
+  that counts is worse than one that's dropped.
+- **Ranks.** Accepted files are ranked exactly when the drop table has a row for every team that leaves it
+  a stone. Each team is listed once, in order of rank, with the exact mean of what its counted stones were
+  charged. A team whose mean is smaller by 1e-30 or more is ahead, and no team is behind one whose mean is
+  the same or larger. Of two teams with no triangulated stone that counts, and up to a trillion stones
+  each, one is ahead exactly when its true mean is smaller.
+- **Games.** A games file with a valid CSV layout and header is accepted exactly when it has a game, no
+  game, winner, loser or pool is blank, and no team plays itself, has two games of one name or is in two
+  pools. Each row that isn't blank gives exactly one win and one loss, to the teams that it names. The
+  stones and games are accepted together exactly when they have the same teams, and any
+  `stones N per game` is met.
+- **Places.** Each team is placed once in its pool, and once overall if there are two or more pools. A
+  table is in order of place, and a place is one more than the number of teams ahead.
+  - In a pool, a team with more wins, or as many and fewer losses, is ahead. If just two are level on
+    those, the one that won more of their meetings is ahead. The rest of head-to-head is only tested.
+  - Overall, the better place in one's own pool is ahead.
+  - Of teams that are still level after that, the better rank is ahead, and then the winner on best stone.
+    Putting each team's stones best first for that comparison is only tested.
+- **Output.** A report is printed only if every step above succeeded, on the whole of each file, and no
+  line of the rules file was refused. It's made from those ranks and places, and if the command then exits
+  with 0, all of it was written. Beware that if `--games` is given twice, only the last file is read, with
+  no warning.
 - **Rounding.** A mean or a distance, as charged, is rounded to the nearest for printing, with halves
-  going up. Writing out its digits is only tested.
+  going up.
 
 Checked on every call: the library's square root, which isn't proved. A wrong one would stop the program.
 
 Only tested:
+- reading the command line
 - that each line of the rules file sets what it says, and that a bad line is refused
-- head-to-head among three or more teams, as a whole. It's proved of the step by itself that it's skipped
-  unless they've met equally often, that more wins among them come first, and that it goes on until it
-  separates no more, but not which way a repeat parts them
+- that a well-formed CSV and header are accepted, and that each line is one row
+- which spellings count as the same name, and which pool a game's row names
+- head-to-head among three or more teams, and that it leaves teams level when it should, such as two who
+  split their meetings or never met
 - that teams that no step separates share a place, and that no place depends on the order of the rows
 - the order of the pools, and that each is named as it was first written
-- the report's layout: that each place, rank, mean, remark and stone is printed in the right place
+- the report's layout: that each place, rank, mean, remark and stone is printed in the right place, and
+  each rounded number with the right digits
 - the order of tied teams, and which of several equally bad stones is dropped
 - that cutting a stones file into parts doesn't change what's printed
 - the wording and order of problems, the file and line that each names, and the exit codes other than 0
