@@ -55,3 +55,46 @@ calls those three things tested.
 - Head-to-head parts the teams that it should leave level, such as two who split their games, worst rank first.
 - Best stone compares the counted stones in the order of their lines, and not best first.
 - Every row of the games file is taken to be in one pool, whatever its `pool` cell says.
+
+## 2027-01-06, second review, of 958fd85
+
+I looked where the review above didn't, and found no new bug in a ranking or in the standings. **Its bug, the
+second `--games`, is still there.**
+
+### Harmless: a lost `--help` exits with 101
+`tmp/main --help > /dev/full` exits with 101. README.md gives 3 for lost output, as a lost report does.
+
+### For the owner to decide
+Each of these was seen, with exit code 0. The first four can give a wrong table.
+1. **A decimal comma can lose the decimals,** in a row typed by hand, if an ignored column follows `pin`. Under
+   `team,stone,a,b,pin,note`, the row `A,1,,,20,9` was read as 20 with the note "9", and beat a reading of 20.5.
+   It's refused if the row also has its last comma.
+2. **A games file cut short in a name is accepted,** if what's left is another team's name. With `Team 12` cut
+   to `Team 1`, the loss went to Team 1. This is gap 2 above, in the games file.
+3. **Some unseen characters still split a team,** without `--games`. NOTES.md says that invisible characters
+   don't, which holds for those that Unicode calls ignorable. `Italy` followed by a control character such as
+   U+0001, or by U+FFFC or U+2800, was a second team, and put Italy ahead of the right winner. A control
+   character does show in the report, as `�`. Full-width letters split a team too: `SC軽井沢` and `ＳＣ軽井沢`.
+4. **A fixed point may be so near the pin that a stone covers both,** within two radii. The radius is then
+   added to a reading that was taken from under the stone. With `point a 0 20` and `point b 61 10`, a stone
+   centered at 0 10 has the readings 4.2 and 46.8, and was charged 1.71 in place of 10. Points 61 away, as in
+   the example, are safe.
+5. **Two separate ties can look like one.** Readings of 5.001, 5.001, 5.002 and 5.002 print as four lines of
+   `19.20 … tied`. The ranks 1, 1, 3, 3 are right, but nothing says "before rounding".
+
+### What I tried
+- 4,000 tournaments against a separate 90-digit model of the whole output. Unlike those in test/standings.py,
+  they mixed games with triangulated stones, misses, `stones N per game`, every `--places` and pools of up to
+  25. About 1,400 pools needed head-to-head repeated, and 300 lines were decided by best stone. All agreed.
+- 8,000 sets of files against a model of the problems in the games file, between the games and the stones, and
+  in the drop table's fit. The stages, order, files, lines and exit codes all agreed.
+- The command line: options among the files, misspelt and empty ones, swapped files, a folder, and file names
+  that aren't UTF-8 or hold escapes.
+- Joined games files, one file as both stones and games, a playoff across pools, semicolons, UTF-16, bare CRs
+  in the rules, and Greek, Korean and Hebrew names.
+- Input and output that stall for 70 seconds, pipes that don't block, signals while reading and writing, a
+  limit on file size, and the report piped or appended to its own input. No part of a report passed for the whole.
+- 2,000,000 stones (3 s). A round robin of 1,001 level teams, 200,000 problems, a million blank rows and a
+  reading of a million digits each took under a second.
+
+I didn't check again what README.md calls proved.
