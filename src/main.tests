@@ -697,3 +697,27 @@ test "a draw that's given twice isn't counted twice" with scenarios {
       """)
   })
 }
+
+const nothing_dropped = "radius 14.2\nmiss 199.6\npoint a 0 61\npoint b 61 0\ndrop 0 of 1+\n"
+
+test "an option that's given twice is refused by name, so no games file is lost" with scenarios {
+  (option, first, second) = each(
+    ("--games", "early", "late"),
+    ("--games", "early", "early"),
+    ("--games", "missing", "late"),
+    ("--places", "1", "3"),
+    ("--places", "2", "2"),
+  )
+
+  once = "{option}{each(" ", "=")}{first}"
+  again = "{option}{each(" ", "=")}{second}"
+  command = each("rules stones {once} {again}", "{once} rules {again} stones")
+  with_stones("Italy,1,10,,\nSweden,1,20,,\n", () => {
+    write_file("rules", nothing_dropped)
+    write_file("early", "game,winner,loser\nG1,Italy,Sweden\nG2,Italy,Sweden\n")
+    write_file("late", "game,winner,loser\nG3,Sweden,Italy\n")
+    result = run_command(command)
+    expect result.exit_code == 2 and result.stdout == ""
+    expect result.stderr.contains("{option} was given twice")
+  })
+}
