@@ -26,6 +26,7 @@
 10. No team's place depends on the order of the rows in any file.
 11. Cutting an accepted stones file into parts, each with the header and at least one stone, and giving
     those in order, prints exactly the same report and standings.
+12. If a report is printed, every file that was named was read in full and used.
 
 ## Other rules
 - A team's stones from all the stones files are put together, and the drop table and `stones N per game`

@@ -31,7 +31,8 @@ That prints:
 
 If a measurement can't be resolved, or a file has a mistake, it lists the problems, prints no ranking
 and exits with 1. It exits with 2 for a wrong option, an unreadable file or no stones file, 3 if output
-was lost, and 141 if a pipe was closed early.
+was lost, and 141 if a pipe was closed early. Giving `--games` or `--places` more than once is a wrong
+option, so all the games have to be in one file.
 
 ## The rules file
 
@@ -184,15 +185,14 @@ Proved, for any run that doesn't crash:
     Putting each team's stones best first for that comparison is only tested.
 - **Output.** A report is printed only if every step above succeeded, on the whole of each file, and no
   line of the rules file was refused. It's made from those ranks and places, and if the command then exits
-  with 0, all of it was written. Beware that if `--games` is given twice, only the last file is read, with
-  no warning.
+  with 0, all of it was written.
 - **Rounding.** A mean or a distance, as charged, is rounded to the nearest for printing, with halves
   going up.
 
 Checked on every call: the library's square root, which isn't proved. A wrong one would stop the program.
 
 Only tested:
-- reading the command line
+- reading the command line, and refusing an option that's given twice
 - that each line of the rules file sets what it says, and that a bad line is refused
 - that a well-formed CSV and header are accepted, and that each line is one row
 - which spellings count as the same name, and which pool a game's row names

@@ -168,7 +168,7 @@ fn main() -> u8 {
 
   claim never uses Stdout except [io.with_stdout, cli.read, cli.report]
 
-  options = cli.read<Options>("draw-shot") catch e { return cli.report(e) }
+  options = cli.read<Options>("draw-shot", reject_repeats: true) catch e { return cli.report(e) }
   text = ranking_text(options) catch e {
     return match e {
       Refusal(refused) => report_refusal(refused)
