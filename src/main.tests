@@ -721,3 +721,44 @@ test "an option that's given twice is refused by name, so no games file is lost"
     expect result.stderr.contains("{option} was given twice")
   })
 }
+
+fn expect_draws(first: Str, second: Str, expected: CommandResult) {
+  with_two_draws("{header}{second}", () => {
+    write_file("rules", nothing_dropped)
+    write_file("draw1", "{header}{first}")
+    expect run_command("rules draw1 draw2") == expected
+  })
+}
+
+test "apostrophes, full-width letters and unseen characters don't split a team" with scenarios {
+  stdout = """
+    Rank  Team        Mean  Counted
+       1  SC Oslo    34.20   3 of 3
+       2  St John's  39.20   3 of 3
+
+    SC Oslo
+      1  34.20  counted  edge 20
+      2  34.20  counted  edge 20
+      3  34.20  counted  edge 20
+
+    St John's
+      1  19.20  counted  edge 5
+      2  74.20  counted  edge 60
+      3  24.20  counted  edge 10
+
+    """
+
+  expect_draws(
+    "St John's,1,5,,\nSC Oslo,1,20,,\n",
+    "St John’s,2,60,,\nＳＣ Oslo,2,20,,\nST JOHN‘S\u{1},3,10,,\nSC Oslo\u{2800}\u{fffc},3,20,,\n",
+    CommandResult { stdout },
+  )
+}
+
+test "a stone isn't counted twice for having another apostrophe" with scenarios {
+  expect_draws(
+    "Ireland,G1 O'Neil,5,,\n",
+    "Ireland,G2 Kelly,9,,\nIreland,G1 O’Neil,5,,\n",
+    one_problem("draw2:3: Ireland, G1 O’Neil: this stone is already on line 2 of draw1"),
+  )
+}
