@@ -27,6 +27,7 @@
 11. Cutting an accepted stones file into parts, each with the header and at least one stone, and giving
     those in order, prints exactly the same report and standings.
 12. If a report is printed, every file that was named was read in full and used.
+13. No stone or game is lost or counted twice, however its names are typed within the rules for names.
 
 ## Other rules
 - A team's stones from all the stones files are put together, and the drop table and `stones N per game`
@@ -36,10 +37,12 @@
 - Two positions that cover the pin are reported even when they're equally far from it.
 - If the two readings allow just one position, on the line through the fixed points, it's used as long
   as it covers the pin.
-- The name of a team, a stone, a game or a pool is the same whatever its case, its kinds of space, or its
-  invisible characters, apart from those that spell a flag. So ß is ss, and Turkish ı is i, since their
-  capitals are the same. Accents and punctuation count. A team is printed as it was first written in the
-  stones files, and a pool as it was first written in the games file.
+- In a name, ß is ss, and Turkish ı is i, since their capitals are the same. The invisible tags that spell
+  a flag count, and no other invisible character among them does.
+- A column's heading is compared as a name is. A reading isn't a name, so full-width digits and `ｍｉｓｓ`
+  are refused.
+- A pool is printed as it was first written in the games file. A control character in a name is printed
+  as `�`.
 - A name that's spelt differently in any other way is a different team. It's queried only with
   `--games`, if it has stones and no games, or games and no stones.
 - Among equally bad stones, the later ones are dropped.

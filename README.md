@@ -76,6 +76,16 @@ A stone whose distance, with the radius added, is more than the charge for a mis
 it would have been dropped. It's never capped, so correct the reading or enter `miss`. A wrong charge
 that is above the radius and every stone can't be noticed.
 
+### Names
+
+The name of a team, a stone, a game or a pool is the same whatever its:
+- case, or kinds of space
+- apostrophes, of the three ', ‘ and ’
+- full-width forms, U+FF01 to U+FF5E, so `ＳＣ` is `SC`
+- invisible characters, which include U+FFFC, U+2800 and the control characters that aren't a kind of space
+
+Accents and other punctuation count. A team is printed as it was first written in the stones files.
+
 ### A file for each draw
 
 Give as many stones files as there are, after the rules file:

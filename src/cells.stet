@@ -43,7 +43,8 @@ pub fn name_in(cell: Str) -> Name {
   Name { written, key: key(written) }
 }
 
-// Ignores case and spacing, so that a slip in typing doesn't split a team in two.
+// Ignores case, spacing, width and the kind of apostrophe, so that a slip in typing doesn't split a
+// team in two.
 pub fn key(name: Str) -> Text {
   folded = unicode.name_key(unicode.words(visible_part(name)).join(" "))
 
@@ -52,13 +53,37 @@ pub fn key(name: Str) -> Text {
 }
 
 // Leaves out the marks that come along unseen when text is pasted, or files are joined. The tags
-// after a black flag stay, since they make it the flag of England or Scotland.
+// after a black flag stay, up to the one that ends them, since they make it the flag of England or
+// Scotland.
 fn visible_part(name: Str) -> Text {
   var visible = "", is_in_flag = false
   for c in name.chars {
-    is_in_flag = c == '\u{1f3f4}' or (is_in_flag and c is '\u{e0020}'..='\u{e007e}')
-    if is_in_flag or not unicode.is_default_ignorable(c) { visible.push_char(c) }
+    if is_in_flag and c is '\u{e0020}'..='\u{e007e}' {
+      visible.push_char(c)
+    } else if not is_invisible(c) {
+      visible.push_char(plain_form(c))
+      is_in_flag = c == '\u{1f3f4}'
+    } else if c == '\u{e007f}' {
+      is_in_flag = false
+    }
   }
 
   visible
+}
+
+fn is_invisible(c: Char) -> Bool {
+  match c {
+    '\u{0}'..='\u{1f}' | '\u{7f}'..='\u{9f}' => not c.is_space()  // the control characters
+    '\u{fffc}' | '\u{2800}' => true  // a pasted object's placeholder, and blank braille
+    else => unicode.is_default_ignorable(c)
+  }
+}
+
+// Unicode's own compatibility forms would go too far, and make ² a 2.
+fn plain_form(c: Char) -> Char {
+  match c {
+    '‘' | '’' => '\''
+    '\u{ff01}'..='\u{ff5e}' => Char(u8(Int(c) - 0xfee0))  // the full-width forms of ! to ~
+    else => c
+  }
 }
