@@ -814,3 +814,28 @@ test "no stone or game is lost or counted twice, however a name is typed" (slips
     expect run_command("rules stones").stderr.contains("this stone is already on line 2")
   })
 }
+
+test "a fixed point that a stone on the pin could lie over is refused" with scenarios {
+  expect_run(
+    nothing_dropped.replace("0 61", each("0 20", "0 28.399999")).replace("61 0", "61 10"),
+    "{header}{each("A,1,,4.2,46.8", "A,1,5,,")}\n",
+    one_problem("rules: point a has to be at least two radii, 28.4, from the pin"),
+  )
+}
+
+test "a fixed point exactly two radii from the pin is accepted" with scenarios {
+  expect_run(
+    nothing_dropped.replace("0 61", "0 28.4").replace("61 0", "61 10"),
+    "{header}A,1,,4.2,46.8\n",
+    CommandResult {
+      stdout: """
+        Rank  Team   Mean  Counted
+           1  A     10.00   1 of 1
+
+        A
+          1  10.00  counted  triangulated from 4.2 and 46.8
+
+        """,
+    },
+  )
+}
