@@ -19,6 +19,12 @@ pub fn parse(text: Str) -> Rules {
   // No mistake is passed over.
   claim if succeeds { Draft.add never failed }
 
+  // Triangulation adds the radius to each reading, which is only right from outside the stone.
+  claim if succeeds {
+    result.points.a.is_never_covered(result.radius)
+      and result.points.b.is_never_covered(result.radius)
+  }
+
   var draft = Draft {}, problems = List<Problem>()
   for index, line in text.trim_prefix("\u{feff}").lines() {
     invariant if problems.is_empty() { Draft.add never failed }

@@ -14,6 +14,17 @@ import ./lengths {
 pub data Point { x: Coordinate, y: Coordinate }
 pub data FixedPoints { a: Point, b: Point } where a.x != b.x or a.y != b.y
 
+// No stone that covers the pin has this point under it, though its edge may touch it. The stone's
+// center is at (x / scale, y / scale), so it can be as near as you like to any place at all.
+pub spec fn Point.is_never_covered(self, radius: Length) -> Bool {
+  every x: Int, y: Int, scale: Int {
+    reach = square(scale * radius.units)
+    if scale > 0 and square(x) + square(y) <= reach {
+      square(scale * @x.units - x) + square(scale * @y.units - y) >= reach
+    }
+  }
+}
+
 // From each fixed point to the stone's nearest edge.
 pub data Readings { a: Length, b: Length }
 
