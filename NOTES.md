@@ -28,6 +28,7 @@
     those in order, prints exactly the same report and standings.
 12. If a report is printed, every file that was named was read in full and used.
 13. No stone or game is lost or counted twice, however its names are typed within the rules for names.
+14. Under accepted rules, no stone that covers the pin has a fixed point under it.
 
 ## Other rules
 - A team's stones from all the stones files are put together, and the drop table and `stones N per game`
@@ -50,6 +51,8 @@
   teams that share a place in the ranking's order.
 - It's a problem, and there's no ranking, if the drop table has no row for a team's number of stones or
   would drop them all, if the radius is 0, if the fixed points coincide, or if a stones file has no stones.
+- A fixed point that's too near the pin is a problem of the rules file as a whole. It's looked for once
+  the rest of that file is right, and both points are listed if both are too near.
 - Printed numbers are rounded with halves going up.
 - Problems come in stages: those in the rules file, then the stones files, one after another, the games
   file, the stones and games together, and the drop table's fit. A row that isn't valid CSV, or has a line

@@ -46,7 +46,9 @@ option, so all the games have to be in one file.
 
 Each of those is required. A `drop` line is for one number (`8`), a range (`2-11`) or an open range
 (`12+`), and no two may overlap. Use any one unit throughout, with numbers of up to 1,000,000 and six
-decimals. The charge for a miss has to be more than the radius.
+decimals. The charge for a miss has to be more than the radius. Each fixed point has to be at least two
+radii from the pin, even if no stone is triangulated. A nearer one could lie under a stone that covers the
+pin, and the readings wouldn't show it.
 
 One more line is optional: `stones N per game`, where N is a whole number from 1. With `--games`, each
 team then has to have exactly N stones for every game that it played. Otherwise it has no effect.
@@ -164,6 +166,7 @@ Proved, for any run that doesn't crash:
 - **Triangulation.** A stone is accepted exactly when just one of its possible positions covers the pin.
   It's charged that position's true distance, rounded up in the thirtieth decimal. The positions are
   proved to fit both readings. That no other position fits is ordinary geometry, and isn't proved.
+- **Fixed points.** Under accepted rules, no stone that covers the pin has a fixed point under it.
 - **Stones.** In accepted stones files, each row that isn't blank becomes exactly one stone of the team
   that it names, with that row's measurement. Files with a valid CSV layout and header are accepted
   exactly when:
@@ -204,6 +207,7 @@ Checked on every call: the library's square root, which isn't proved. A wrong on
 Only tested:
 - reading the command line, and refusing an option that's given twice
 - that each line of the rules file sets what it says, and that a bad line is refused
+- that rules with nothing wrong are accepted, such as those with a point exactly two radii from the pin
 - that a well-formed CSV and header are accepted, and that each line is one row
 - which spellings count as the same name, and which pool a game's row names
 - head-to-head among three or more teams, and that it leaves teams level when it should, such as two who

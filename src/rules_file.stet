@@ -114,6 +114,9 @@ fn Draft.finish(self) -> Rules {
     )
   }
 
+  near = near_point("a", a, radius) + near_point("b", b, radius)
+  if not near.is_empty() { fail Problems { all: near } }
+
   Rules {
     radius,
     miss,
@@ -121,4 +124,11 @@ fn Draft.finish(self) -> Rules {
     drop_table: @drop_table,
     stones_per_game: @stones_per_game,
   }
+}
+
+fn near_point(name: Str, point: Point, radius: Length) -> List<Problem> {
+  if not point.is_too_near(radius) { return [] }
+  least = number_text(radius * 2)
+  message = "point {name} has to be at least two radii, {least}, from the pin"
+  [Problem { line: none, message }]
 }

@@ -53,9 +53,30 @@ test "a miss is accepted exactly when it's more than the radius" (radius: Length
   miss = Length.of(each(other, radius - 0.000001, radius, radius + 0.000001)) else return
   if radius == 0 { return }
 
-  rest = "point a 0 61\npoint b 61 0\ndrop 0 of 1+"
+  // No points can be farther away, and even these are too near for the very largest radius.
+  rest = "point a 1000000 1000000\npoint b 1000000 -1000000\ndrop 0 of 1+"
+  near_points = if radius > 707_106.781186 { 2 } else { 0 }
   text = each("radius {radius}\nmiss {miss}\n{rest}", "miss {miss}\n{rest}\nradius {radius}")
-  expect problems_in(text).size == if miss > radius { 0 } else { 1 }
+  expect problems_in(text).size == if miss > radius { near_points } else { 1 }
+}
+
+fn too_near(name: Str, least: Str) -> Text {
+  "f: point {name} has to be at least two radii, {least}, from the pin"
+}
+
+test "either fixed point may be exactly two radii from the pin, in any direction, and no nearer" {
+  (name, usual) = each(("a", "0 61"), ("b", "61 0"))
+  (x, y) = (each("", "-"), each("", "-"))
+  expect problems_with(usual, each("{x}0 {y}28.4", "{x}28.4 {y}0", "{x}17.04 {y}22.72")) == []
+
+  near = each("0 0", "{x}28.399999 {y}0.007", "{x}17.039999 {y}22.72", "{x}17.04 {y}22.719999")
+  expect problems_with(usual, near) == [too_near(name, "28.4")]
+}
+
+test "both points are named if both are too near, for the smallest radius or the largest" {
+  (radius, least) = each(("0.000001", "0.000002"), ("999999.999999", "1999999.999998"))
+  text = "point a 0.000001 0.000001\npoint b 0 0\nmiss 1000000\nradius {radius}\ndrop 0 of 1+"
+  expect problems_in(text) == [too_near("a", least), too_near("b", least)]
 }
 
 test "every bad line is reported" {

@@ -25,6 +25,15 @@ pub spec fn Point.is_never_covered(self, radius: Length) -> Bool {
   }
 }
 
+// Whether it's less than two radii from the pin.
+pub fn Point.is_too_near(self, radius: Length) -> Bool {
+  claim result == (square(@x.units) + square(@y.units) < square(2 * radius.units))
+  claim if not result { @is_never_covered(radius) }
+
+  (x, y, least) = (i128(@x.units), i128(@y.units), 2 * i128(radius.units))
+  x * x + y * y < least * least
+}
+
 // From each fixed point to the stone's nearest edge.
 pub data Readings { a: Length, b: Length }
 

@@ -154,12 +154,18 @@ def check(rules, team_count, stone_count, spread, places=4, throw=throw, file_co
             teams.setdefault(name, []).append(Stone(f"S{number}", distances[0], description))
 
     unfit = [name for name, stones in teams.items() if drops_for(rules, len(stones)) is None]
+    near = [name for name, point in zip("ab", rules.points) if length(*point) < 2 * rules.radius]
     run = run_program(rules, files, places)
     if rules.miss <= rules.radius:
         seen["small miss"] += 1
         assert (run.returncode, run.stdout) == (1, ""), run
         reported = re.findall(r"^rules: .* miss, ([\d.]+), .* radius, ([\d.]+)$", run.stderr, re.M)
         assert reported == [(plain(rules.miss), plain(rules.radius))], run.stderr
+    elif near:
+        seen["near point"] += 1
+        assert (run.returncode, run.stdout) == (1, ""), run
+        reported = re.findall(r"^rules: point (\w) .* radii, ([\d.]+),", run.stderr, re.MULTILINE)
+        assert reported == [(name, plain(2 * rules.radius)) for name in near], run.stderr
     elif refused:
         assert (run.returncode, run.stdout) == (1, ""), run
         problem = r"^(stones\d+:\d+): .* (?:b = [\d.]+:|distance,) (both|n|.* miss, [\d.]+,)"
@@ -210,6 +216,12 @@ for _ in range(150):
     check(USUAL._replace(miss=tenths(13, 16)), 2, rng.randint(1, 4), 9)
 for case in ["ranked", "tie", "looks level", "both", "neither", "unfit", "small miss", "too far"]:
     assert seen[case] > 0, seen
+
+# The fixed points are often too near the pin.
+for _ in range(100):
+    points = [(tenths(-30, -1), tenths(-30, 30)), (tenths(1, 30), tenths(-30, 30))]
+    check(USUAL._replace(radius=tenths(5, 15), points=points), 4, rng.randint(1, 10), 3)
+assert seen["near point"] > 0, seen
 
 # Far larger than any real tournament.
 check(USUAL, 1000, 100_000, 9)
