@@ -43,6 +43,26 @@ test "a true tie is told apart from means that only print alike" {
   expect report_of(rows, 3).lines()[3] == "   3  A     24.201   1 of 1"
 }
 
+type Step = Int where 0 <= it <= 5
+
+// It looks only at what's printed, as the official does.
+test "the remarks explain every rank that the printed means don't" (first: Step, more: List<Step>) {
+  var rows = ""
+  for team, step in [first] + more { rows.add("T{team},1,5.0{(step * 2).zero_pad(2)},,\n") }
+  (ranking, _) = report_of(rows, each(1, 2, 3)).cut_text("\n\n")
+  lines = ranking.lines()[1..].map(line => line.words().list())
+  for at, line in lines {
+    (rank, mean) = (line[0], line[2])
+    var reasons = List<Text>()
+    if lines.count(other => other[0] == rank) > 1 { reasons.push("tied") }
+    if lines.get(at - 1) is some(above) and above[2] == mean and above[0] != rank {
+      reasons.push("behind {above[1]} before rounding")
+    }
+
+    expect line[6..].join(" ") == reasons.join(", ")
+  }
+}
+
 fn order_of(rows: Str) -> List<Text> {
   (ranking, _) = report_of(rows).cut_text("\n\n")
   ranking.lines()[1..].map(line => line.words().list()[..2].join(" "))

@@ -102,6 +102,9 @@ def expected_output(rules, teams, places):
         if sharing[ranks[name]] > 1:
             remark = " tied"
             seen["tie"] += 1
+            if above and ranks[above] < ranks[name] and shown(means[above], places) == mean:
+                remark = f" tied, behind {above} before rounding"
+                seen["tie looks level"] += 1
         elif above and shown(means[above], places) == mean:
             remark = f" behind {above} before rounding"
             seen["looks level"] += 1
@@ -216,6 +219,7 @@ for _ in range(150):
     check(USUAL._replace(miss=tenths(13, 16)), 2, rng.randint(1, 4), 9)
 for case in ["ranked", "tie", "looks level", "both", "neither", "unfit", "small miss", "too far"]:
     assert seen[case] > 0, seen
+assert seen["tie looks level"] > 0, seen
 
 # The fixed points are often too near the pin.
 for _ in range(100):
