@@ -27,7 +27,9 @@ That prints:
       G1 Giulia  199.60  DROPPED  miss
       G2 Marta    19.00  counted  edge 4.8
 
-`--places N` prints N decimals in place of 2. Tied teams share a rank, as in 1, 2, 2, 4.
+`--places N` prints N decimals in place of 2. Tied teams share a rank, as in 1, 2, 2, 4, and are marked
+`tied`. If a mean prints like that of a better rank on the line above, its remark is
+`behind X before rounding`, or for a tied team `tied, behind X before rounding`.
 
 If a measurement can't be resolved, or a file has a mistake, it lists the problems, prints no ranking
 and exits with 1. It exits with 2 for a wrong option, an unreadable file or no stones file, 3 if output

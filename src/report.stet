@@ -105,11 +105,15 @@ fn ranking_table(standings: [Standing], places: Places) -> Text {
 // Explains a rank that the printed means don't.
 fn remark(standings: [Standing], at: Size, places: Places) -> Text {
   this = standings[at]
-  if [at - 1, at + 1].any(beside => standings.get(beside)?.rank == this.rank) { return "tied" }
+  is_tied = [at - 1, at + 1].any(beside => standings.get(beside)?.rank == this.rank)
+  if standings.get(at - 1) is some(above)
+      and above.rank < this.rank
+      and mean_text(above.team.mean, places) == mean_text(this.team.mean, places) {
+    behind = "behind {above.team.name} before rounding"
+    return if is_tied { "tied, {behind}" } else { behind }
+  }
 
-  above = standings.get(at - 1) else return ""
-  looks_level = mean_text(above.team.mean, places) == mean_text(this.team.mean, places)
-  if looks_level { "behind {above.team.name} before rounding" } else { "" }
+  if is_tied { "tied" } else { "" }
 }
 
 // Lists the stones in the input's order, to be checked against the official's sheets.
