@@ -877,3 +877,40 @@ test "two separate ties that print alike are told apart" with scenarios {
   rows = "A,1,5.001,,\nB,1,5.001,,\nC,1,5.002,,\nD,1,5.002,,\nE,1,5.003,,\nF,1,6,,\nG,1,6,,\n"
   expect_run(nothing_dropped, "{header}{rows}", CommandResult { stdout })
 }
+
+test "a line whose cells are all blank is skipped, however many it has" with scenarios {
+  stdout = """
+    Standings
+    Place  Team  Won  Lost   Mean
+        1  A       1     0  19.20
+        2  B       0     1  16.20
+
+    Rank  Team   Mean  Counted
+       1  B     16.20   1 of 1
+       2  A     19.20   1 of 1
+
+    B
+      1  16.20  counted  edge 2
+
+    A
+      1  19.20  counted  edge 5
+
+    """
+
+  expect_with_games(
+    nothing_dropped,
+    "A,1,5,,\n   \n,,\nB,1,2,,\n,,,,,,,\n",
+    "game,winner,loser\n \n1,A,B\n,\n",
+    CommandResult { stdout },
+  )
+}
+
+test "a row that's short or long doesn't hide the problems below it" with scenarios {
+  expect_run(nothing_dropped, "{header}A,1,5\nA,2,20,9,,\nB,1,ten,,\n", refused_with("""
+    stones:2: this row has 3 cells, but the header has 5
+    stones:3: this row has 6 cells, but the header has 5
+    stones:4: B, 1: 'ten' isn't a number from 0 to 1000000 with at most 6 decimals
+    draw-shot: no ranking, because of 3 problems
+
+    """))
+}
