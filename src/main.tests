@@ -914,3 +914,66 @@ test "a row that's short or long doesn't hide the problems below it" with scenar
 
     """))
 }
+
+type Width = Int where 1 <= it <= 8
+type Line = good | nameless | blank(Width, Space) | filled(Width) | line_break | stray_quote
+
+table Space | cell: Str {
+  nothing   | ""
+  spaces    | "  "
+  other     | "\t\u{a0}\u{3000}"
+  quoted    | "\" \""
+}
+
+test "each bad line is reported in order, up to broken CSV, and a blank one changes nothing" (
+  lines: List<Line>,
+) with scenarios {
+  // A good row starts with a name of its own.
+  (file, columns, rest, no_name) = each(
+    ("stones", "stone,team,pin,a,b", ",A,5,,", "both a team and a name for the stone"),
+    ("games", "game,winner,loser", ",A,B", "a name for the game, a winner and a loser"),
+  )
+
+  width = columns.count(",") + 1
+  var text = "{columns}\n", without_blanks = "{columns}\n", problems = List<Text>()
+  var is_searching = true
+  for at, line in lines + [:good] {
+    (row, problem): (Text, Text?) = match line {
+      :good => ("{at}{rest}", none)
+      :nameless => (rest, "a row needs {no_name}")
+      :blank(size, space) => (List.filled(size, space.cell).join(","), none)
+      :filled(size) if size == width => continue
+      :filled(size) => (
+        "{",".repeat(size - 1)}x",
+        "this row has {size.with_noun("cell", "cells")}, but the header has {width}",
+      )
+      :line_break => (
+        "\"\n\"",
+        "a cell has a line break, so look for a stray quote, or put the note on one line",
+      )
+      :stray_quote => ("5\"", "an unquoted cell contains a quote")
+    }
+
+    if is_searching and problem is some(message) {
+      problems.push("{file}:{text.count("\n") + 1}: {message}")
+    }
+
+    text.add("{row}\n")
+    if line is not :blank(_, _) { without_blanks.add("{row}\n") }
+    if line is :line_break | :stray_quote { is_searching = false }
+  }
+
+  with_stones("A,x,5,,\nB,x,5,,\n", () => {
+    write_file("games", "game,winner,loser\n1,A,B\n")
+    command = if file == "games" { "rules stones --games games" } else { "rules stones" }
+    write_file(file, text)
+    result = run_command(command)
+    if problems.is_empty() {
+      write_file(file, without_blanks)
+      expect result.exit_code == 0 and result == run_command(command)
+    } else {
+      expect result.exit_code == 1 and result.stdout == ""
+      expect result.stderr.cut_text("\ndraw-shot: no ranking").0 == problems.join("\n")
+    }
+  })
+}
