@@ -56,11 +56,14 @@
 - Printed numbers are rounded with halves going up.
 - Problems come in stages: those in the rules file, then the stones files, one after another, the games
   file, the stones and games together, and the drop table's fit. A row that isn't valid CSV, or has a line
-  break in a cell, ends the search of its own file only. An unreadable file comes before them all, and
-  just the first is named.
+  break in a cell, ends the search of its own file only. A wrong header is its file's only problem. An
+  unreadable file comes before them all, and just the first is named.
 - A stone that's repeated is reported where it's repeated, with the line where it was first, and that
   file's name if it's an earlier one. A file that's given twice repeats all of its stones.
-- A row of a stones file or the games file is reported for just one problem, the first that's found.
+- A row of a stones file or the games file is reported for just one problem, the first that's found. One
+  with too few or too many cells isn't read any further, so a later row isn't a repeat of it.
+- A row is skipped as blank if its cells hold only spaces, of any kind. An invisible character isn't a
+  space. Above the header, only a line that's quite empty is skipped.
 - A team's pool is the first that one of its rows names. Each row that names another is a problem.
 - Between the stones and the games, teams with no games are listed first, then teams with no stones, and
   then teams with the wrong number of stones. A team with no games is named at its first line in the first

@@ -72,6 +72,10 @@ Each is a UTF-8 CSV with a row for each stone. The columns may be in any order, 
 - For a stone that covers the pin, leave `pin` empty. `a` and `b` are the readings from the fixed points
   to its nearest edge.
 
+A line below the header whose cells are all blank is skipped, however many it has. Any other row with too
+few or too many cells is a problem, and is never padded. The rows below it are still checked, but broken
+quoting or a line break in a cell ends the search of that file.
+
 No cell may hold a line break, even in the header or a column that's ignored, since that's how two stray
 quotes swallow a stone. So a real note of two lines is refused too. A quoted cell on one line may have
 commas and doubled quotes, and lines may end in LF or CRLF.
@@ -172,7 +176,7 @@ Proved, for any run that doesn't crash:
 - **Stones.** In accepted stones files, each row that isn't blank becomes exactly one stone of the team
   that it names, with that row's measurement. Files with a valid CSV layout and header are accepted
   exactly when:
-  - each file has a stone
+  - each file has a stone, and each row that isn't blank has as many cells as its header
   - each stone has a team, a name, and one measurement that can be resolved and is no farther than a miss
   - no team has two stones of one name, in one file or in two
 - **Lines.** No cell of an accepted stones or games file holds a line break.
@@ -186,11 +190,11 @@ Proved, for any run that doesn't crash:
   charged. A team whose mean is smaller by 1e-30 or more is ahead, and no team is behind one whose mean is
   the same or larger. Of two teams with no triangulated stone that counts, and up to a trillion stones
   each, one is ahead exactly when its true mean is smaller.
-- **Games.** A games file with a valid CSV layout and header is accepted exactly when it has a game, no
-  game, winner, loser or pool is blank, and no team plays itself, has two games of one name or is in two
-  pools. Each row that isn't blank gives exactly one win and one loss, to the teams that it names. The
-  stones and games are accepted together exactly when they have the same teams, and any
-  `stones N per game` is met.
+- **Games.** A games file with a valid CSV layout and header is accepted exactly when it has a game, each
+  row that isn't blank has as many cells as the header, no game, winner, loser or pool is blank, and no
+  team plays itself, has two games of one name or is in two pools. Each row that isn't blank gives exactly
+  one win and one loss, to the teams that it names. The stones and games are accepted together exactly
+  when they have the same teams, and any `stones N per game` is met.
 - **Places.** Each team is placed once in its pool, and once overall if there are two or more pools. A
   table is in order of place, and a place is one more than the number of teams ahead.
   - In a pool, a team with more wins, or as many and fewer losses, is ahead. If just two are level on

@@ -17,6 +17,30 @@ pub fn is_blank(record: Record) -> Bool {
   record.cells.all(cell => unicode.trim(cell).is_empty())
 }
 
+// Each record that isn't blank has as many cells as the first, which is the header.
+pub spec fn fit_header(records: [Record]) -> Bool {
+  every record in records {
+    is_blank(record) or record.cells.size == records[0].cells.size
+  }
+}
+
+// A row is never padded or cut to fit, since nothing says which cell is missing or extra.
+pub fn width_problems(records: [Record]) -> List<Problem> {
+  claim result.is_empty() == fit_header(records)
+
+  header = records.first() else return []
+  var problems = List<Problem>()
+  for record in records {
+    if record.cells.size != header.cells.size and not is_blank(record) {
+      message = "this row has {record.cells.size.with_noun("cell", "cells")}, "
+        + "but the header has {header.cells.size}"
+      problems.push(Problem { line: record.line, message })
+    }
+  }
+
+  problems
+}
+
 // Returns none if the header has no such column.
 pub fn column_named(header: Record, name: Str) -> Size? {
   claim if succeeds {

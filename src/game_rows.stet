@@ -1,5 +1,5 @@
 // Finds the games file's columns by name, and reads what each row says.
-import ./cells { Name, column_named, is_blank, is_cell, key, name_in }
+import ./cells { Name, column_named, fit_header, is_blank, is_cell, key, name_in }
 import ./problems { Problem, Problems }
 import ./records { Record }
 
@@ -9,12 +9,13 @@ pub data GameRow { line: Size, game: Name, winner: Name, loser: Name, pool: Name
 // Where each column is in a row.
 type Columns { game: Size, winner: Size, loser: Size, pool: Size? }
 
-// Leaves out the header, and records whose cells are all blank.
+// Leaves out the header, records whose cells are all blank, and those that `width_problems`
+// reports.
 pub fn game_rows_of(records: [Record]) -> List<GameRow> {
   claim if succeeds {
     records.size > 0
       and columns_in(records[0]) returns columns
-      and are_rows_of(result, records[1..], columns)
+      and if fit_header(records) { are_rows_of(result, records[1..], columns) }
   }
 
   header = records.first() else fail no_header(none)
@@ -22,7 +23,9 @@ pub fn game_rows_of(records: [Record]) -> List<GameRow> {
   body = records[1..]
   var rows = List<GameRow>()
   for record in body {
-    if not is_blank(record) { rows.push(columns.row(record)) }
+    if record.cells.size == header.cells.size and not is_blank(record) {
+      rows.push(columns.row(record))
+    }
   }
 
   rows

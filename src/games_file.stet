@@ -1,5 +1,5 @@
 // Reads the games file, a CSV with one row for each game played. README.md describes it.
-import ./cells { Name }
+import ./cells { Name, fit_header, width_problems }
 import ./game_rows { GameRow, game_rows_of }
 import ./problems { Mistake, Problem, Problems, whole_file }
 import ./records { read_table }
@@ -26,7 +26,7 @@ pub fn parse(text: Str) -> Results {
   }
 
   claim if read_table(text).broken is none and game_rows_of(read_table(text).records) returns rows {
-    succeeds == (rows.size > 0 and are_sound(rows))
+    succeeds == (fit_header(read_table(text).records) and rows.size > 0 and are_sound(rows))
       and if succeeds { are_tallies_of(result.teams, rows) }
   }
 
@@ -40,9 +40,12 @@ pub fn parse(text: Str) -> Results {
   if table.records.is_empty() and table.broken is some(problem) { fail Problems { all: [problem] } }
 
   rows = game_rows_of(table.records)
-  var problems = find_problems(rows)
+  var problems = width_problems(table.records) + find_problems(rows)
   if table.broken is some(problem) { problems.push(problem) }
-  if not problems.is_empty() { fail Problems { all: problems } }
+  if not problems.is_empty() {
+    fail Problems { all: problems.sorted_by(problem => problem.line else 0) }
+  }
+
   if rows.is_empty() { fail whole_file("there are no games") }
   add_up(rows)
 }

@@ -74,8 +74,7 @@ test "every bad row is reported once, up to one that's broken" {
     "f:4: C already has a game named 1, on line 3",
     "f:5: a cell has a line break, so look for a stray quote, or put the note on one line",
   ]
-  expect problems_in("{header}1,A\n")
-    == ["f:2: a row has a different number of cells than the header"]
+  expect problems_in("{header}1,A\n") == ["f:2: this row has 2 cells, but the header has 3"]
 }
 
 test "a damaged file is read or refused, with no panic" (position: u16, insertion: Text) {

@@ -1,10 +1,11 @@
 // Puts the rows of several stones files one after another, each read by its own file's header.
+import ./cells { fit_header, width_problems }
 import ./problems { FileProblem, Problem, Problems }
 import ./records { Table }
 import ./rows { Row, rows_of }
 
-// `problems` are those that kept a file from being read to its end, or from having a stone. The
-// rows above such a problem are still there, so that they can be checked too.
+// `problems` are those that kept a file from being read in full, or from having a stone. The rows
+// that could be read are still there, so that they can be checked too.
 pub data Joined { rows: List<Row>, problems: List<FileProblem> }
 
 pub fn join(tables: [Table]) -> Joined {
@@ -37,9 +38,11 @@ pub fn join(tables: [Table]) -> Joined {
       continue
     }
 
+    misfits = width_problems(table.records)
+    problems.append(misfits.map(problem => FileProblem { file, problem }))
     if table.broken is some(problem) {
       problems.push(FileProblem { file, problem })
-    } else if own.is_empty() {
+    } else if own.is_empty() and misfits.is_empty() {
       problem = Problem { line: none, message: "there are no stones" }
       problems.push(FileProblem { file, problem })
     }
@@ -50,9 +53,12 @@ pub fn join(tables: [Table]) -> Joined {
   Joined { rows, problems }
 }
 
-// It's valid CSV to its end, with the header and at least one row.
+// It's valid CSV to its end, with the header and at least one row, and no row is short or long.
 spec fn is_complete(table: Table, file: Size) -> Bool {
-  table.broken is none and rows_of(table.records, file) returns own and own.size > 0
+  table.broken is none
+    and fit_header(table.records)
+    and rows_of(table.records, file) returns own
+    and own.size > 0
 }
 
 // If the header itself is broken, that's the problem, and not its missing columns.

@@ -1,4 +1,4 @@
-// Splits a CSV into its rows, all of one width.
+// Splits a CSV into its rows, each with as many cells as it was written with.
 import csv
 import ./problems { Problem }
 
@@ -22,7 +22,6 @@ spec fn have_cells(records: [Record], rows: [List<List<u8>>]) -> Bool {
 
 pub fn read_table(text: Str) -> Table {
   claim if result.broken is none { are_records_of(result.records, text) }
-  claim every record in result.records { record.cells.size == result.records[0].cells.size }
 
   // No record runs on into the next line, where it could swallow a stone.
   claim every record in result.records {
@@ -47,21 +46,12 @@ pub fn read_table(text: Str) -> Table {
     }
 
     if not has_row { return Table { records, broken: none } }
-    if flaw(reader.row, records.first()?.cells.size else reader.row.size) is some(message) {
-      return Table { records, broken: Problem { line: reader.line, message } }
+    if has_line_break(reader.row) {
+      return Table { records, broken: Problem { line: reader.line, message: line_break_message } }
     }
 
     records.push(Record { line: reader.line, cells: reader.row })
   }
-}
-
-fn flaw(cells: [Text], width: Size) -> Text? {
-  if has_line_break(cells) { return line_break_message }
-  if cells.size != width {
-    return "a row has a different number of cells than the header"
-  }
-
-  none
 }
 
 const line_breaks = ascii_set("\r\n")

@@ -1,6 +1,6 @@
 // Finds a stones file's columns by name, and reads what each row says.
 import unicode
-import ./cells { Name, column_named, is_blank, is_cell, key, name_in }
+import ./cells { Name, column_named, fit_header, is_blank, is_cell, key, name_in }
 import ./lengths { Length, Number, read_length }
 import ./problems { Mistake, Problems, whole_file }
 import ./records { Record }
@@ -13,12 +13,13 @@ pub data Row { file: Size, line: Size, team: Name, stone: Name, pin: Str, a: Str
 // Where each column is in a row.
 type Columns { team: Size, stone: Size, pin: Size, a: Size, b: Size }
 
-// Leaves out the header, and records whose cells are all blank.
+// Leaves out the header, records whose cells are all blank, and those that `width_problems`
+// reports.
 pub fn rows_of(records: [Record], file: Size) -> List<Row> {
   claim if succeeds {
     records.size > 0
       and columns_in(records[0]) returns columns
-      and are_rows_of(result, records[1..], columns)
+      and if fit_header(records) { are_rows_of(result, records[1..], columns) }
   }
 
   claim if succeeds {
@@ -32,7 +33,9 @@ pub fn rows_of(records: [Record], file: Size) -> List<Row> {
   body = records[1..]
   var rows = List<Row>()
   for record in body {
-    if not is_blank(record) { rows.push(columns.row(record, file)) }
+    if record.cells.size == header.cells.size and not is_blank(record) {
+      rows.push(columns.row(record, file))
+    }
   }
 
   rows

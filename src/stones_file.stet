@@ -52,8 +52,8 @@ pub fn parse(files: [StonesFile], rules: Rules) -> List<Entry> {
   joined = join(tables)
   sheet = read_rows(joined.rows, rules, files)
   if not sheet.problems.is_empty() or not joined.problems.is_empty() {
-    // The sort is stable, so a problem that ended a file's search stays below its rows' problems.
-    fail FileProblems { all: (sheet.problems + joined.problems).sorted_by(found => found.file) }
+    all = sheet.problems + joined.problems
+    fail FileProblems { all: all.sorted_by(found => (found.file, found.problem.line else 0)) }
   }
 
   proof listing_keeps_teams(sheet.entries, joined.rows, rules)

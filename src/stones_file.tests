@@ -76,7 +76,7 @@ test "every bad row is reported" {
     "f:4: A, 3: can't triangulate a = 1, b = 1: no position fits both readings",
     "f:5: a, 2: this stone is already on line 3",
     "f:6: a row needs both a team and a name for the stone",
-    "f:7: a row has a different number of cells than the header",
+    "f:7: this row has 6 cells, but the header has 5",
   ]
 }
 
@@ -176,11 +176,13 @@ test "a team's stones are put together from files that each have their own heade
 }
 
 test "problems are listed file by file, and one that ends a search ends only its own" {
-  files = draws(["A,1,5,,\n,2,5,,\nA,3\n,4,5,,\n", "", "A,5,5,,\n", "A,6,,1,1\n"])
+  files = draws(["A,1,5,,\n,2,5,,\nA,3\n,4,5,,\nA,5\"\n,6,5,,\n", "", "A,5,5,,\n", "A,6,,1,1\n"])
     + [StonesFile { name: "x", text: "A,7,5,,\nA,8\n" }, StonesFile { name: "y", text: "\"a\nb\"" }]
   expect problems_of(files) == [
     "d1:3: a row needs both a team and a name for the stone",
-    "d1:4: a row has a different number of cells than the header",
+    "d1:4: this row has 2 cells, but the header has 5",
+    "d1:5: a row needs both a team and a name for the stone",
+    "d1:6: an unquoted cell contains a quote",
     "d2: there are no stones",
     "d4:2: A, 6: can't triangulate a = 1, b = 1: no position fits both readings",
     "x: the first row has to name the columns team,stone,pin,a,b",
@@ -195,6 +197,16 @@ test "a file with no stones is refused, wherever it is among others" {
   expect problems_of(draws(rows)) == ["d{at + 1}: there are no stones"]
 }
 
+test "a short row is just one problem, and isn't taken for a stone" {
+  short = "f:2: this row has 3 cells, but the header has 5"
+  expect problems_in("{header}A,1,5\n{each("", "A,1,5,,\n")}") == [short]
+}
+
+test "a line of spaces above the header is taken for the header" {
+  expect problems_in("  \n{header}A,1,5,,\n")
+    == ["f: the first row has to name the columns team,stone,pin,a,b"]
+}
+
 test "a stone can't be counted again from another file" {
   files = draws(["B,1,5,,\nA,G1,5,,", "A,G2,5,,\na,g1,7,,\nA,G2,5,,", "B,G1,5,,\nA,G2,5,,"])
   expect problems_of(files) == [
@@ -207,7 +219,7 @@ test "a stone can't be counted again from another file" {
 test "a repeated stone is noticed even if its first file has other problems" {
   expect problems_of(draws(["A,1,,,\nA,2\n", "A,1,5,,"])) == [
     "d1:2: A, 1: fill in either pin (a reading or 'miss'), or both a and b",
-    "d1:3: a row has a different number of cells than the header",
+    "d1:3: this row has 2 cells, but the header has 5",
     "d2:2: A, 1: this stone is already on line 2 of d1",
   ]
 }

@@ -46,6 +46,15 @@ run = run_program(['A,1,5,,,"' + "x,\n" * SIZE + '"'], "team,stone,pin,a,b,note"
 assert (run.returncode, run.stdout) == (1, "")
 assert run.stderr.startswith("stones:2: a cell has a line break"), run.stderr[:1000]
 
+# Blank lines are skipped and short rows are all listed, however wide the header is.
+wide_header = "team,stone,pin,a,b" + ",x" * SIZE
+assert ranks([" , "] * SIZE + ["A,1,5,," + "," * SIZE], wide_header) == [(1, "A")]
+run = run_program((f"A,{n},5" for n in range(SIZE)), wide_header)
+assert (run.returncode, run.stdout) == (1, "")
+assert run.stderr.splitlines()[:-1] == [
+    f"stones:{n + 2}: this row has 3 cells, but the header has {SIZE + 5}" for n in range(SIZE)
+]
+
 # Thousands of files print the same as one that has all their rows.
 rows = [f"T{n % 100},{n},{n % 7},," for n in scattered]
 whole = run_program(rows, "team,stone,pin,a,b")
