@@ -1,9 +1,7 @@
 # Notes
 
 ## Open questions
-- May a team use one stone's name again in another stones file, as in "Anna" on every draw's sheet? The
-  ticket doesn't say. It's refused for now, as it is within one file, since it can't be told from a sheet
-  that was given twice or copied into the next, and rule 5 forbids counting a stone twice.
+None.
 
 ## Rules that must always hold
 1. A stone is charged its center's distance from the pin, and a miss the official's fixed distance.

@@ -152,6 +152,18 @@ team's second game of one name, a team in a second pool, and no games at all are
 that has stones and no games, or games and no stones, which is how a misspelling shows. A team with no games,
 or with the wrong number of stones, is reported against the first stones file that has it.
 
+## Slips that can pass unnoticed
+
+Each of these can give a wrong table, with no warning:
+- **A file cut short,** if what's left is still valid. Its last rows may be gone, `150` may have become `1`,
+  or `Team 12` may have become `Team 1`.
+- **A game entered under two names,** such as `1` and `G1`. It counts twice, unless `stones N per game`
+  shows it.
+- **Pools under a heading other than `pool`,** such as `group`. The column is ignored, and all the teams
+  are placed in one table.
+- **A decimal comma that spills into an ignored column.** Under `team,stone,a,b,pin,note`, the row
+  `A,1,,,20,9` is a reading of 20 with the note 9.
+
 ## Precision
 
 Means are compared as fractions, never as printed. Between teams with no triangulated stone that counts,
@@ -215,7 +227,8 @@ Only tested:
 - that each line of the rules file sets what it says, and that a bad line is refused
 - that rules with nothing wrong are accepted, such as those with a point exactly two radii from the pin
 - that a well-formed CSV and header are accepted, and that each line is one row
-- which spellings count as the same name, and which pool a game's row names
+- which spellings count as the same name, and so that retyping a name loses or repeats no stone or game
+- which pool a game's row names
 - head-to-head among three or more teams, and that it leaves teams level when it should, such as two who
   split their meetings or never met
 - that teams that no step separates share a place, and that no place depends on the order of the rows
@@ -224,7 +237,8 @@ Only tested:
   each rounded number with the right digits
 - the order of tied teams, and which of several equally bad stones is dropped
 - that cutting a stones file into parts doesn't change what's printed
-- the wording and order of problems, the file and line that each names, and the exit codes other than 0
+- the wording and order of problems, that the search goes on past each, the file and line that each names,
+  and the exit codes other than 0
 - that no input crashes the program
 
 test/reference.py compares the built program's whole report with a separate 60-digit model, on random
