@@ -158,7 +158,7 @@ fn report_refusal(refused: Refusal) -> u8 {
   1
 }
 
-fn main() -> u8 {
+pub fn main() -> u8 {
   // Nothing is printed from input that has a problem, and exit code 0 means the whole report.
   claim before io.with_stdout(_) { ranking_text returned _ }
   claim if result == 0 { ranking_text never failed }
