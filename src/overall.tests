@@ -1,15 +1,9 @@
 import ./placing { place_in_pools }
-import ./samples { results_of, standings_of }
+import ./samples { results_of, standings_of, summary }
 
 fn overall_order(stones: Str, games: Str) -> Text {
   seeds = seed(place_in_pools(standings_of(stones), results_of(games)))
-  var parts = List<Text>()
-  for at, seeded in seeds {
-    gap = if at > 0 { " {seeded.gap_from(seeds[at - 1]).name}" } else { "" }
-    parts.push("{seeded.place} {seeded.line.team.name}{gap}")
-  }
-
-  parts.join(", ")
+  summary(seeds, seeded => "{seeded.place} {seeded.line.team.name}", Seed.gap_from)
 }
 
 test "one pool has no overall order" { expect overall_order("A 1, B 2", "AB") == "" }

@@ -1,19 +1,10 @@
-import ./samples { results_of, standings_of }
+import ./samples { results_of, standings_of, summary }
 
 fn pool_order(stones: Str, games: Str) -> Text {
-  standings = standings_of(stones)
-  results = results_of(games)
-  place_in_pools(standings, results).map(pool => summary(pool.lines)).join(" / ")
-}
-
-fn summary(lines: [Placed]) -> Text {
-  var parts = List<Text>()
-  for at, line in lines {
-    gap = if at > 0 { " {line.gap_from(lines[at - 1]).name}" } else { "" }
-    parts.push("{line.place} {line.team.name}{gap}")
-  }
-
-  parts.join(", ")
+  pools = place_in_pools(standings_of(stones), results_of(games))
+  pools
+    .map(pool => summary(pool.lines, line => "{line.place} {line.team.name}", Placed.gap_from))
+    .join(" / ")
 }
 
 test "more wins come before fewer losses, and both before the mean" {

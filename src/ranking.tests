@@ -1,15 +1,9 @@
 import ./lengths { Length, as_distance }
-import ./scorecard { Stone, drop_worst }
+import ./samples { stones_at }
+import ./scorecard { drop_worst }
 
 fn team(name: Str, distances: [Length]) -> Team {
-  stones = distances.map(distance => Stone {
-    file: 0,
-    line: 0,
-    label: "",
-    measurement: :miss,
-    distance: as_distance(distance),
-  })
-
+  stones = stones_at(distances.map(as_distance))
   Team(name, name, drop_worst(stones, 0) else panic("there's a stone"))
 }
 

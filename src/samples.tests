@@ -1,8 +1,11 @@
 // Values that several modules' tests use.
 import ./drop_table { DropRow, DropTable }
 import ./games_file { Results }
+import ./lengths { Distance }
+import ./placing { Gap }
 import ./ranking { Standing }
 import ./rules { Rules }
+import ./scorecard { Stone }
 import ./stones_file { StonesFile }
 import ./tournament
 import ./triangulation { FixedPoints, Point }
@@ -37,6 +40,16 @@ pub const sample_rules_text = """
   drop 2 of 12+
   """
 
+// Only the distances matter. Each stone's line is its position, to tell equal ones apart.
+pub fn stones_at(distances: [Distance]) -> List<Stone> {
+  var stones = List<Stone>()
+  for line, distance in distances {
+    stones.push(Stone { file: 0, line, label: "", measurement: :miss, distance })
+  }
+
+  stones
+}
+
 pub fn one_file(text: Str) -> List<StonesFile> { [StonesFile { name: "f", text }] }
 
 // Gives each text the usual header, and names them d1, d2 and so on.
@@ -66,4 +79,15 @@ pub fn results_of(games: Str) -> Results {
   }
 
   games_file.parse(text)
+}
+
+// A table as in "1 A, 2 B mean", with what parts each line from the one above.
+pub fn summary<T>(lines: [T], place_and_team: fn(T) -> Text, gap: fn(T, T) -> Gap) -> Text {
+  var parts = List<Text>()
+  for at, line in lines {
+    remark = if at > 0 { " {gap(line, lines[at - 1]).name}" } else { "" }
+    parts.push("{place_and_team(line)}{remark}")
+  }
+
+  parts.join(", ")
 }

@@ -1,13 +1,5 @@
 import ./lengths { Length, as_distance }
-
-fn stones_at(distances: [Distance]) -> List<Stone> {
-  var stones = List<Stone>()
-  for line, distance in distances {
-    stones.push(Stone { file: 0, line, label: "", measurement: :miss, distance })
-  }
-
-  stones
-}
+import ./samples { stones_at }
 
 fn card_of(lengths: [Length], drops: Size) -> Scorecard? {
   drop_worst(stones_at(lengths.map(as_distance)), drops)

@@ -1,18 +1,13 @@
 import ./drop_table { DropRow }
 import ./lengths { Length, as_distance }
-import ./samples { sample_rules, table_of }
-import ./scorecard { Stone }
+import ./samples { sample_rules, stones_at, table_of }
+
+fn at_distances(name: Str, distances: [Length]) -> Entry {
+  Entry { name, key: name, stones: stones_at(distances.map(as_distance)) }
+}
 
 fn misses(name: Str, thrown: Size) -> Entry {
-  stones = List.filled_by(thrown, line => Stone {
-    file: 0,
-    line,
-    label: "",
-    measurement: :miss,
-    distance: as_distance(199.6),
-  })
-
-  Entry { name, key: name, stones }
+  at_distances(name, List.filled(thrown, sample_rules.miss))
 }
 
 test "each team's drops follow from its own number of stones" {
@@ -29,18 +24,6 @@ test "every team that the table can't score is reported" {
       Problem { line: none, message: "C threw 5, and the drop table has no row for that number" },
     ],
   }
-}
-
-fn at_distances(name: Str, distances: [Length]) -> Entry {
-  stones = distances.map(distance => Stone {
-    file: 0,
-    line: 0,
-    label: "",
-    measurement: :miss,
-    distance: as_distance(distance),
-  })
-
-  Entry { name, key: name, stones }
 }
 
 test "teams are ranked by what's left after their drops" {
