@@ -1,6 +1,18 @@
-// Quotes, blank lines and rows of the wrong width, in the stones files and the games file.
+// Headers, quotes, blank lines and rows of the wrong width, in the stones and the games files.
 import server/scenarios { CommandResult, run_command, write_file }
 import ./setup { header, one_problem, refused_with, rules_with, with_files }
+
+test "a missing column is given a line in the games file, and none in a stones file"
+    with scenarios {
+  with_files(stones: "{header}A,1,5,,\nB,1,6,,\n", games: "game,winner\n1,A\n", () => {
+    expect run_command("rules stones --games games")
+      == one_problem("games:1: the first row has to name the columns game,winner,loser")
+
+    write_file("stones", "team,stone,pin\nA,1,5\n")
+    expect run_command("rules stones")
+      == one_problem("stones: the first row has to name the columns team,stone,pin,a,b")
+  })
+}
 
 test "stray quotes that look like a note of two lines can't lose a stone" with scenarios {
   stones = each(
@@ -56,6 +68,14 @@ test "a line whose cells are all blank is skipped, however many it has" with sce
   games = "game,winner,loser\n \n1,A,B\n,\n"
   with_files(stones: stones, games: games, () => {
     expect run_command("rules stones --games games") == CommandResult { stdout }
+  })
+}
+
+test "a blank line still counts in the numbers of the lines below it" with scenarios {
+  games = "game,winner,loser\n1,A,B\n \n2,Italy,A\n"
+  with_files(stones: "{header}A,1,5,,\nB,1,6,,\n", games: games, () => {
+    expect run_command("rules stones --games games")
+      == one_problem("games:4: Italy has games, but isn't in the stones file")
   })
 }
 

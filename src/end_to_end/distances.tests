@@ -13,6 +13,39 @@ test "one unresolved stone holds back the ranking, even if it might be dropped" 
   })
 }
 
+test "a lone position whose edge is on the pin ties with a reading of 0" with scenarios {
+  stdout = """
+    Rank  Team  Mean  Counted
+       1  A     5.00   1 of 1  tied
+       1  B     5.00   1 of 1  tied
+
+    A
+      1  5.00  counted  triangulated from 29 and 21
+
+    B
+      1  5.00  counted  edge 0
+
+    """
+
+  rules = sample_rules_text.replace("14.2", "5").replace("0 61", "-30 3").replace("61 0", "30 3")
+  with_files(rules, "{header}A,1,,29,21\nB,1,0,,\n", () => {
+    expect run_command("rules stones") == CommandResult { stdout }
+  })
+}
+
+test "a stone is reported if both of its positions cover the pin, or neither does" with scenarios {
+  (x, reading, reason) = each(
+    (35, "22.8", "both positions cover the pin (centers 11 and 13 from it)"),
+    (30, "19.8", "neither position covers the pin (the nearer center is 15 from it)"),
+  )
+
+  rules = sample_rules_text.replace("0 61", "-{x} -1").replace("61 0", "{x} -1")
+  with_files(rules, "{header}A,1,,{reading},{reading}\n", () => {
+    expect run_command("rules stones")
+      == one_problem("stones:2: A, 1: can't triangulate a = {reading}, b = {reading}: {reason}")
+  })
+}
+
 test "a miss in meters among centimeters isn't a team's best stone" with scenarios {
   rules = sample_rules_text.replace("199.6", "1.996")
   stones = "{header}A,1,miss,,\nA,2,miss,,\nB,1,10,,\nB,2,5,,\n"

@@ -262,3 +262,28 @@ test "two pools also get an overall order" with scenarios {
     expect run_command("rules stones --games games") == CommandResult { stdout }
   })
 }
+
+test "a pool is named as first written, and its means may have no decimals" with scenarios {
+  stdout = """
+    Pool West
+    Place  Team  Won  Lost  Mean
+        1  A       1     1    25
+        2  B       1     1    25  behind A on mean
+
+    Rank  Team  Mean  Counted
+       1  A       25   1 of 1
+       2  B       25   1 of 1  behind A before rounding
+
+    A
+      1  25  counted  edge 10.3
+
+    B
+      1  25  counted  edge 11.2
+
+    """
+
+  games = "game,winner,loser,pool\n1,B,A,West\n2,A,B,WEST\n"
+  with_files(stones: "{header}A,1,10.3,,\nB,1,11.2,,\n", games: games, () => {
+    expect run_command("rules stones --games games --places 0") == CommandResult { stdout }
+  })
+}

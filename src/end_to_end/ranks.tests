@@ -60,3 +60,52 @@ test "two separate ties that print alike are told apart" with scenarios {
     expect run_command("rules stones") == CommandResult { stdout }
   })
 }
+
+test "a twelfth stone earns a second drop, and a miss that isn't dropped counts" with scenarios {
+  stdout = """
+    Rank  Team     Mean   Counted
+       1  Norway  34.20  10 of 12
+       2  Japan   41.74  10 of 11
+
+    Norway
+      1    34.20  counted  edge 20
+      2    34.20  counted  edge 20
+      3    34.20  counted  edge 20
+      4    34.20  counted  edge 20
+      5    34.20  counted  edge 20
+      6    34.20  counted  edge 20
+      7    34.20  counted  edge 20
+      8    34.20  counted  edge 20
+      9    34.20  counted  edge 20
+      10   34.20  counted  edge 20
+      11  199.60  DROPPED  miss
+      12  199.60  DROPPED  miss
+
+    Japan
+      1    24.20  counted  edge 10
+      2    24.20  counted  edge 10
+      3    24.20  counted  edge 10
+      4    24.20  counted  edge 10
+      5    24.20  counted  edge 10
+      6    24.20  counted  edge 10
+      7    24.20  counted  edge 10
+      8    24.20  counted  edge 10
+      9    24.20  counted  edge 10
+      10  199.60  counted  miss
+      11  199.60  DROPPED  miss
+
+    """
+
+  var stones = copy header
+  for n in 1..=11 {
+    stones.add("Japan,{n},{if n <= 9 { "10" } else { "miss" }},,\n")
+  }
+
+  for n in 1..=12 {
+    stones.add("Norway,{n},{if n <= 10 { "20" } else { "miss" }},,\n")
+  }
+
+  with_files(stones: stones, () => {
+    expect run_command("rules stones") == CommandResult { stdout }
+  })
+}
