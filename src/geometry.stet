@@ -43,7 +43,7 @@ pub spec fn Surd.is_at_most(self, radicand: Int, limit: Int) -> Bool {
 }
 
 // A point whose coordinates have been multiplied by `scale`, to clear their fractions.
-pub spec data Place { x: Surd, y: Surd }
+pub spec data ScaledPoint { x: Surd, y: Surd }
 
 pub spec fn Circles.scale(self) -> Int { 2 * @apart() }
 
@@ -51,26 +51,26 @@ pub spec fn Circles.scale(self) -> Int { 2 * @apart() }
 pub spec fn Circles.along(self) -> Int { square(@a.radius) - square(@b.radius) + @apart() }
 
 // `is_on_both_circles` proves that this formula is right.
-pub spec fn Circles.meeting(self, side: Side) -> Place {
+pub spec fn Circles.meeting(self, side: Side) -> ScaledPoint {
   dx = @b.x - @a.x
   dy = @b.y - @a.y
-  Place {
+  ScaledPoint {
     x: Surd { whole: @scale() * @a.x + @along() * dx, roots: -side.turn * dy },
     y: Surd { whole: @scale() * @a.y + @along() * dy, roots: side.turn * dx },
   }
 }
 
-// The square of the distance from a meeting point to (x, y), by Pythagoras, and scaled as a Place
-// is.
+// The square of the distance from a meeting point to (x, y), by Pythagoras, and scaled as a
+// ScaledPoint is.
 pub spec fn Circles.squared_distance(self, side: Side, x: Int, y: Int) -> Surd {
-  place = @meeting(side)
-  across = place.x.whole - @scale() * x
-  up = place.y.whole - @scale() * y
+  point = @meeting(side)
+  across = point.x.whole - @scale() * x
+  up = point.y.whole - @scale() * y
   Surd {
     whole: square(across)
       + square(up)
-      + (square(place.x.roots) + square(place.y.roots)) * @crossing(),
-    roots: 2 * (across * place.x.roots + up * place.y.roots),
+      + (square(point.x.roots) + square(point.y.roots)) * @crossing(),
+    roots: 2 * (across * point.x.roots + up * point.y.roots),
   }
 }
 

@@ -7,7 +7,7 @@ pub type Number = Decimal(6)
 pub type Coordinate = Number where -1_000_000 <= it <= 1_000_000
 pub type Length = Coordinate where it >= 0
 
-// From the pin to a stone's center, counted in the thirtieth decimal place. A triangulated distance
+// From the pin to a stone's center, counted in the thirtieth decimal. A triangulated distance
 // is usually irrational, and this puts its rounding far below anything that decides a rank or is
 // printed.
 pub data Distance { units: i128 }
@@ -15,16 +15,16 @@ pub data Distance { units: i128 }
 
 Distance is Ordered
 
-pub const distance_places = 30
+pub const distance_decimals = 30
 pub const distance_units_per_length_unit: i128 = 1_000_000_000_000_000_000_000_000
 
-// Counts in a Distance's last place, for claims.
-pub spec fn last_places(number: Coordinate) -> Int {
+// Counts in a Distance's last decimal, for claims.
+pub spec fn distance_units(number: Coordinate) -> Int {
   number.units * 1_000_000_000_000_000_000_000_000
 }
 
 pub fn as_distance(length: Length) -> Distance {
-  claim result.units == last_places(length)
+  claim result.units == distance_units(length)
 
   Distance { units: i128(length.units) * distance_units_per_length_unit }
 }

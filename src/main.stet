@@ -9,7 +9,7 @@ import ./games_file { Results }
 import ./overall
 import ./placing
 import ./problems { Problems }
-import ./report { Places }
+import ./report { Decimals }
 import ./rules { Rules }
 import ./rules_file
 import ./stones_file { Entry, StonesFile }
@@ -17,16 +17,16 @@ import ./tournament
 
 // Ranks curling teams by their mean distance from the pin, less each team's worst stones.
 data Options {
-  rules: cli.File,     // the radius, fixed points, charge for a miss and drop table
-  stones: FileNames,   // one or more CSVs with the columns team,stone,pin,a,b, in order
-  games: cli.File?,    // a CSV with the columns game,winner,loser and perhaps pool, for standings
-  places: Places = 2,  // decimal places to print, which never affect the ranking
+  rules: cli.File,  // the radius, fixed points, charge for a miss and drop table
+  stones: FileNames,  // one or more CSVs with the columns team,stone,pin,a,b, in order
+  games: cli.File?,  // a CSV with the columns game,winner,loser and perhaps pool, for standings
+  decimals: Decimals = 2,  // decimal places to print, which never affect the ranking
 }
 
 type FileNames = List<cli.File> where it.size > 0
 
 Options is cli.Cli {
-  rules as "RULES", stones as "STONES", games as "--games FILE", places as "--places N"
+  rules as "RULES", stones as "STONES", games as "--games FILE", decimals as "--places N"
 }
 
 // The input was read, but can't be ranked.
@@ -38,7 +38,7 @@ fn refusal(file: cli.File, problems: Problems) -> Refusal {
 
 fn names_of(files: [cli.File]) -> List<Text> { files.map(file => copy file.text()) }
 
-fn ranking_text(options: Options) -> Text {
+fn report_text(options: Options) -> Text {
   // Each reader is given the whole of its own file.
   claim before rules_file.parse(given) {
     any io.read_text(path, _) returned text {
@@ -65,15 +65,17 @@ fn ranking_text(options: Options) -> Text {
     last rules_file.parse returned rules and identical(rules, given)
   }
 
-  claim before tournament.standings(entries, given) {
+  claim before tournament.rank_teams(entries, given) {
     last rules_file.parse returned rules
       and identical(rules, given)
       and last stones_file.parse returned teams
       and identical(teams, entries)
   }
 
-  claim before report.render(ranked, places, _, _) {
-    last tournament.standings returned all and identical(all, ranked) and places == options.places
+  claim before report.render(ranked, decimals, _, _) {
+    last tournament.rank_teams returned all
+      and identical(all, ranked)
+      and decimals == options.decimals
   }
 
   claim before cross_check.check(entries, results, given) {
@@ -87,7 +89,7 @@ fn ranking_text(options: Options) -> Text {
 
   claim before placing.place_in_pools(ranked, results) {
     cross_check.check returned _
-      and last tournament.standings returned all
+      and last tournament.rank_teams returned all
       and identical(all, ranked)
       and last games_file.parse returned games
       and identical(games, results)
@@ -105,8 +107,8 @@ fn ranking_text(options: Options) -> Text {
 
   // Every stone in the report, whether it counted or not, is fairly charged beside a miss.
   claim before report.render(ranked, _, _, _) {
-    last rules_file.parse returned rules and every standing in ranked {
-      every stone in standing.team.card.counted + standing.team.card.dropped {
+    last rules_file.parse returned rules and every line in ranked {
+      every stone in line.team.card.counted + line.team.card.dropped {
         stone.is_fair_beside_miss(rules)
       }
     }
@@ -130,9 +132,9 @@ fn ranking_text(options: Options) -> Text {
     none
   }
 
-  standings = tournament.standings(entries, rules) catch e { fail refusal(options.rules, e) }
-  pools = if results is some(all) { placing.place_in_pools(standings, all) } else { [] }
-  report.render(standings, options.places, pools, overall.seed(pools))
+  ranked = tournament.rank_teams(entries, rules) catch e { fail refusal(options.rules, e) }
+  pools = if results is some(all) { placing.place_in_pools(ranked, all) } else { [] }
+  report.render(ranked, options.decimals, pools, overall.seed(pools))
 }
 
 fn checked_results(
@@ -160,16 +162,16 @@ fn report_refusal(refused: Refusal) -> u8 {
 
 pub fn main() -> u8 {
   // Nothing is printed from input that has a problem, and exit code 0 means the whole report.
-  claim before io.with_stdout(_) { ranking_text returned _ }
-  claim if result == 0 { ranking_text never failed }
+  claim before io.with_stdout(_) { report_text returned _ }
+  claim if result == 0 { report_text never failed }
   claim if result == 0 {
-    every ranking_text(_) returned text { io.printed() == text.bytes }
+    every report_text(_) returned text { io.printed() == text.bytes }
   }
 
   claim never uses Stdout except [io.with_stdout, cli.read, cli.report]
 
   options = cli.read<Options>("draw-shot", reject_repeats: true) catch e { return cli.report(e) }
-  text = ranking_text(options) catch e {
+  text = report_text(options) catch e {
     return match e {
       Refusal(refused) => report_refusal(refused)
       io.Error(reason) => io.report(2, "draw-shot: {reason}")

@@ -1,13 +1,13 @@
 // Seeds the teams of all the pools in one order.
 import ./order { are_numbered, sorting_keeps_numbering }
-import ./placing { Gap, Placed, Pool, has_better_stones, refine_by_stones, stones_gap }
+import ./placing { Gap, Placed, PoolTable, has_better_stones, refine_by_stones, stones_gap }
 
 // `line` is from the table of the team's own pool.
 pub data Seed { line: Placed, place: Int }
 
 // The best team comes first, and those that share a place are in the ranking's order. It's empty
 // unless there are two or more pools.
-pub fn seed(pools: [Pool]) -> List<Seed> {
+pub fn seed(pools: [PoolTable]) -> List<Seed> {
   claim if pools.size < 2 {
     result.is_empty()
   } else {

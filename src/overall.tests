@@ -1,8 +1,8 @@
 import ./placing { place_in_pools }
-import ./samples { results_of, standings_of, summary }
+import ./samples { results_of, ranking_of, summary }
 
 fn overall_order(stones: Str, games: Str) -> Text {
-  seeds = seed(place_in_pools(standings_of(stones), results_of(games)))
+  seeds = seed(place_in_pools(ranking_of(stones), results_of(games)))
   summary(seeds, seeded => "{seeded.place} {seeded.line.team.name}", Seed.gap_from)
 }
 

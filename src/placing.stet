@@ -1,11 +1,11 @@
-// Places the teams in their pools, by their games and then by their stones.
+// Decimals the teams in their pools, by their games and then by their stones.
 part proofs/placing
 
 import ./best_stone { is_better }
 import ./games_file { Results, Tally }
 import ./head_to_head { all_met, is_even, level_wins, times_met }
 import ./order { all_level, are_numbered, refine, sorting_keeps_numbering }
-import ./ranking { Standing }
+import ./ranking { Ranked }
 import ./scorecard { Mean }
 
 // What the two files say of one team.
@@ -24,7 +24,7 @@ pub data Contender {
 pub data Placed { team: Contender, by_games: Int, place: Int }
 
 // The best team comes first. `name` is empty if the games file has no pools.
-pub data Pool { name: Text, lines: List<Placed> }
+pub data PoolTable { name: Text, lines: List<Placed> }
 
 // The best team comes first, and a team's place is one more than the number ahead of it.
 spec fn is_table_of(lines: [Placed], teams: [Contender]) -> Bool {
@@ -71,8 +71,8 @@ spec fn wins_over(a: Contender, b: Contender) -> Int {
 }
 
 // Both files have to have the same teams. Teams that share a place stay in the ranking's order.
-pub fn place_in_pools(standings: [Standing], results: Results) -> List<Pool> {
-  proved require standings.all_distinct(standing => standing.team.key)
+pub fn place_in_pools(ranked: [Ranked], results: Results) -> List<PoolTable> {
+  proved require ranked.all_distinct(line => line.team.key)
 
   // Each pool has its own teams, each of them once.
   claim result.size == results.pools.size and every i in 0..result.size {
@@ -80,14 +80,14 @@ pub fn place_in_pools(standings: [Standing], results: Results) -> List<Pool> {
       result[i],
       results.pools.entry_list()[i].key,
       results.pools.entry_list()[i].value,
-      contenders(standings, results),
+      contenders(ranked, results),
     )
   }
 
-  all = contenders(standings, results)
+  all = contenders(ranked, results)
   prove all.all_distinct(team => team.key)
   by_pool = all.group_by(team => team.tally.pool)
-  var pools = List<Pool>()
+  var pools = List<PoolTable>()
   for at, MapEntry { key, value: name } in results.pools.entry_list() {
     invariant pools.size == at
     invariant every i in 0..at {
@@ -101,50 +101,49 @@ pub fn place_in_pools(standings: [Standing], results: Results) -> List<Pool> {
 
     teams = by_pool.get(key) else panic("every pool has a game, whose teams have stones")
     proof filter_keeps_distinct(all, key)
-    pools.push(Pool { name, lines: place(teams) })
+    pools.push(PoolTable { name, lines: place(teams) })
   }
 
   pools
 }
 
-spec fn is_pool_of(pool: Pool, key: Text, name: Text, teams: [Contender]) -> Bool {
+spec fn is_pool_of(pool: PoolTable, key: Text, name: Text, teams: [Contender]) -> Bool {
   pool.name == name and is_table_of(pool.lines, teams.filter(team => team.tally.pool == key))
 }
 
-fn contenders(standings: [Standing], results: Results) -> List<Contender> {
-  claim result.size == standings.size and every at in 0..standings.size {
-    result[at].name == standings[at].team.name
-      and result[at].key == standings[at].team.key
-      and result[at].mean == standings[at].team.mean
-      and result[at].rank == standings[at].rank
+fn contenders(ranked: [Ranked], results: Results) -> List<Contender> {
+  claim result.size == ranked.size and every at in 0..ranked.size {
+    result[at].name == ranked[at].team.name
+      and result[at].key == ranked[at].team.key
+      and result[at].mean == ranked[at].team.mean
+      and result[at].rank == ranked[at].rank
       and result[at].position == at
       and results.teams.get(result[at].key) == result[at].tally
       and results.pools.get(result[at].tally.pool) == result[at].pool_name
   }
 
-  claim every a in 0..standings.size {
-    every b in 0..standings.size {
+  claim every a in 0..ranked.size {
+    every b in 0..ranked.size {
       if is_better(
-        standings[a].team.card.counted.map(stone => stone.distance),
-        standings[b].team.card.counted.map(stone => stone.distance),
+        ranked[a].team.card.counted.map(stone => stone.distance),
+        ranked[b].team.card.counted.map(stone => stone.distance),
       ) {
         result[a].better_stones < result[b].better_stones
       }
     }
   }
 
-  better = best_stone.count_better(
-    standings.map(standing => standing.team.card.counted.map(stone => stone.distance))
-  )
+  better =
+    best_stone.count_better(ranked.map(line => line.team.card.counted.map(stone => stone.distance)))
 
-  List.filled_by(standings.size, at => {
-    team = standings[at].team
+  List.filled_by(ranked.size, at => {
+    team = ranked[at].team
     tally = results.teams.get(team.key) else panic("every team has games")
     Contender {
       name: team.name,
       key: team.key,
       mean: team.mean,
-      rank: standings[at].rank,
+      rank: ranked[at].rank,
       position: at,
       better_stones: better[at],
       tally,

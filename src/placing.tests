@@ -1,7 +1,7 @@
-import ./samples { results_of, standings_of, summary }
+import ./samples { results_of, ranking_of, summary }
 
 fn pool_order(stones: Str, games: Str) -> Text {
-  pools = place_in_pools(standings_of(stones), results_of(games))
+  pools = place_in_pools(ranking_of(stones), results_of(games))
   pools
     .map(pool => summary(pool.lines, line => "{line.place} {line.team.name}", Placed.gap_from))
     .join(" / ")

@@ -19,22 +19,20 @@ pub fn Team.new(name: Str, key: Str, take card: Scorecard) -> Team {
   Team { name, key, card, mean }
 }
 
-pub data Standing { rank: Int, team: Team }
+pub data Ranked { rank: Int, team: Team }
 
 // The best team comes first, and a team's rank is one more than the number that beat it.
-pub spec fn is_ranking(standings: [Standing]) -> Bool {
-  teams = standings.map(standing => standing.team)
-  (every i in 1..standings.size { standings[i - 1].rank <= standings[i].rank })
-    and (every standing in standings {
-      standing.rank == 1 + count_ahead(teams, standing.team.mean)
-    })
-    and every a in standings {
-      every b in standings { are_fairly_ranked(a, b) }
+pub spec fn is_ranking(ranked: [Ranked]) -> Bool {
+  teams = ranked.map(line => line.team)
+  (every i in 1..ranked.size { ranked[i - 1].rank <= ranked[i].rank })
+    and (every line in ranked { line.rank == 1 + count_ahead(teams, line.team.mean) })
+    and every a in ranked {
+      every b in ranked { are_fairly_ranked(a, b) }
     }
 }
 
 // A better mean ranks ahead, and nobody is put behind a team whose mean is the same or worse.
-spec fn are_fairly_ranked(a: Standing, b: Standing) -> Bool {
+spec fn are_fairly_ranked(a: Ranked, b: Ranked) -> Bool {
   (if is_clearly_smaller(a.team.mean, b.team.mean) { a.rank < b.rank })
     and (if a.rank < b.rank { is_smaller(a.team.mean, b.team.mean) })
     and if is_unrounded(a.team) and is_unrounded(b.team) {
@@ -42,7 +40,7 @@ spec fn are_fairly_ranked(a: Standing, b: Standing) -> Bool {
     }
 }
 
-// Its distances have no more places than a reading, as is so for any that aren't triangulated. No
+// Its distances have no more decimals than a reading, as is so for any that aren't triangulated. No
 // machine could hold more stones than this.
 spec fn is_unrounded(team: Team) -> Bool {
   team.card.counted.size <= 1_000_000_000_000 and every stone in team.card.counted {
@@ -51,8 +49,8 @@ spec fn is_unrounded(team: Team) -> Bool {
 }
 
 // Tied teams share a rank, as in 1, 2, 2, 4, and stay in the order given.
-pub fn rank(teams: [Team]) -> List<Standing> {
-  claim is_permutation(result.map(standing => standing.team), teams)
+pub fn rank(teams: [Team]) -> List<Ranked> {
+  claim is_permutation(result.map(line => line.team), teams)
   claim is_ranking(result)
 
   prove every a in teams {
@@ -69,8 +67,8 @@ pub fn rank(teams: [Team]) -> List<Standing> {
 
   best_first = sorted_means(teams)
   teams
-    .map(team => Standing { rank: 1 + count_beating(best_first, team.mean), team })
-    .sorted_by(standing => standing.rank)
+    .map(team => Ranked { rank: 1 + count_beating(best_first, team.mean), team })
+    .sorted_by(line => line.rank)
 }
 
 fn sorted_means(teams: [Team]) -> List<Mean> {
@@ -106,7 +104,7 @@ spec fn is_smaller(a: Mean, b: Mean) -> Bool {
   a.total.value() * b.count < b.total.value() * a.count
 }
 
-// a + 1 <= b, where 1 is a Distance's last place.
+// a + 1 <= b, where 1 is a Distance's last decimal.
 spec fn is_clearly_smaller(a: Mean, b: Mean) -> Bool {
   a.total.value() * b.count + a.count * b.count <= b.total.value() * a.count
 }

@@ -8,7 +8,7 @@ fn team(name: Str, distances: [Length]) -> Team {
 }
 
 fn order(teams: [Team]) -> Text {
-  rank(teams).map(standing => "{standing.rank} {standing.team.name}").join(", ")
+  rank(teams).map(line => "{line.rank} {line.team.name}").join(", ")
 }
 
 test "teams that would print alike still rank by their means" {

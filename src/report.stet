@@ -1,30 +1,30 @@
-// Writes any tables of places, the ranking, and then each team's stones. This is the only place
+// Writes any tables of places, the ranking, and then each team's stones. This is the only module
 // that rounds a result.
 import big { Integer }
 import unicode
-import ./lengths { Distance, distance_places, number_text }
+import ./lengths { Distance, distance_decimals, number_text }
 import ./overall { Seed }
-import ./placing { Contender, Gap, Pool }
-import ./ranking { Standing }
+import ./placing { Contender, Gap, PoolTable }
+import ./ranking { Ranked }
 import ./rules { Measurement }
-import ./scorecard { Mean, Stone }
+import ./scorecard { Mean, Scorecard, Stone }
 
-pub type Places = Int where 0 <= it <= 10
+pub type Decimals = Int where 0 <= it <= 10
 
 pub fn render(
-  standings: [Standing],
-  places: Places,
-  pools: [Pool] = [],
+  ranked: [Ranked],
+  decimals: Decimals,
+  pools: [PoolTable] = [],
   seeds: [Seed] = [],
 ) -> Text {
   var text = ""
-  for pool in pools { text.add("{pool_table(pool, places)}\n") }
-  if not seeds.is_empty() { text.add("{overall_table(seeds, places)}\n") }
+  for pool in pools { text.add("{pool_table(pool, decimals)}\n") }
+  if not seeds.is_empty() { text.add("{overall_table(seeds, decimals)}\n") }
 
-  text.add(ranking_table(standings, places))
-  for standing in standings {
-    text.add("\n{heading(standing.team.name)}")
-    text.add(stones_table(standing, places))
+  text.add(ranking_table(ranked, decimals))
+  for line in ranked {
+    text.add("\n{heading(line.team.name)}")
+    text.add(stones_table(line.team.card, decimals))
   }
 
   text
@@ -33,7 +33,7 @@ pub fn render(
 // As a table's cell, a name is made safe to print in the same way as in the ranking.
 fn heading(title: Str) -> Text { unicode.format_table([[title]], [:left]) }
 
-fn pool_table(pool: Pool, places: Places) -> Text {
+fn pool_table(pool: PoolTable, decimals: Decimals) -> Text {
   var rows: List<List<Text>> = [["Place", "Team", "Won", "Lost", "Mean"]]
   for at, line in pool.lines {
     team = line.team
@@ -42,7 +42,7 @@ fn pool_table(pool: Pool, places: Places) -> Text {
       team.name,
       "{team.tally.won()}",
       "{team.tally.lost}",
-      mean_text(team.mean, places),
+      mean_text(team.mean, decimals),
       if pool.lines.get(at - 1) is some(above) {
         gap_text(line.gap_from(above), above.team)
       } else {
@@ -55,7 +55,7 @@ fn pool_table(pool: Pool, places: Places) -> Text {
     + unicode.format_table(rows, [:right, :left, :right, :right, :right])
 }
 
-fn overall_table(seeds: [Seed], places: Places) -> Text {
+fn overall_table(seeds: [Seed], decimals: Decimals) -> Text {
   var rows: List<List<Text>> = [["Place", "Team", "Pool", "In pool", "Mean"]]
   for at, seed in seeds {
     team = seed.line.team
@@ -64,7 +64,7 @@ fn overall_table(seeds: [Seed], places: Places) -> Text {
       team.name,
       team.pool_name,
       "{seed.line.place}",
-      mean_text(team.mean, places),
+      mean_text(team.mean, decimals),
       if seeds.get(at - 1) is some(above) {
         gap_text(seed.gap_from(above), above.line.team)
       } else {
@@ -86,16 +86,16 @@ fn gap_text(gap: Gap, above: Contender) -> Text {
   }
 }
 
-fn ranking_table(standings: [Standing], places: Places) -> Text {
+fn ranking_table(ranked: [Ranked], decimals: Decimals) -> Text {
   var rows: List<List<Text>> = [["Rank", "Team", "Mean", "Counted"]]
-  for at, standing in standings {
-    card = standing.team.card
+  for at, line in ranked {
+    card = line.team.card
     rows.push([
-      "{standing.rank}",
-      standing.team.name,
-      mean_text(standing.team.mean, places),
+      "{line.rank}",
+      line.team.name,
+      mean_text(line.team.mean, decimals),
       "{card.counted.size} of {card.counted.size + card.dropped.size}",
-      remark(standings, at, places),
+      remark(ranked, at, decimals),
     ])
   }
 
@@ -103,12 +103,12 @@ fn ranking_table(standings: [Standing], places: Places) -> Text {
 }
 
 // Explains a rank that the printed means don't.
-fn remark(standings: [Standing], at: Size, places: Places) -> Text {
-  this = standings[at]
-  is_tied = [at - 1, at + 1].any(beside => standings.get(beside)?.rank == this.rank)
-  if standings.get(at - 1) is some(above)
+fn remark(ranked: [Ranked], at: Size, decimals: Decimals) -> Text {
+  this = ranked[at]
+  is_tied = [at - 1, at + 1].any(beside => ranked.get(beside)?.rank == this.rank)
+  if ranked.get(at - 1) is some(above)
       and above.rank < this.rank
-      and mean_text(above.team.mean, places) == mean_text(this.team.mean, places) {
+      and mean_text(above.team.mean, decimals) == mean_text(this.team.mean, decimals) {
     behind = "behind {above.team.name} before rounding"
     return if is_tied { "tied, {behind}" } else { behind }
   }
@@ -117,16 +117,15 @@ fn remark(standings: [Standing], at: Size, places: Places) -> Text {
 }
 
 // Lists the stones in the input's order, to be checked against the official's sheets.
-fn stones_table(standing: Standing, places: Places) -> Text {
-  card = standing.team.card
-  rows = card.counted.map(stone => (stone.file, stone.line, stone_row(stone, "counted", places)))
-    + card.dropped.map(stone => (stone.file, stone.line, stone_row(stone, "DROPPED", places)))
+fn stones_table(card: Scorecard, decimals: Decimals) -> Text {
+  rows = card.counted.map(stone => (stone.file, stone.line, stone_row(stone, "counted", decimals)))
+    + card.dropped.map(stone => (stone.file, stone.line, stone_row(stone, "DROPPED", decimals)))
   in_order = rows.sorted_by(((file, line, _)) => (file, line)).map(((_, _, row)) => row)
   unicode.format_table(in_order, [:left, :right])
 }
 
-fn stone_row(stone: Stone, status: Str, places: Places) -> List<Text> {
-  ["  {stone.label}", distance_text(stone.distance, places), status, describe(stone.measurement)]
+fn stone_row(stone: Stone, status: Str, decimals: Decimals) -> List<Text> {
+  ["  {stone.label}", distance_text(stone.distance, decimals), status, describe(stone.measurement)]
 }
 
 fn describe(measurement: Measurement) -> Text {
@@ -138,24 +137,24 @@ fn describe(measurement: Measurement) -> Text {
   }
 }
 
-fn distance_text(distance: Distance, places: Places) -> Text {
-  mean_text(Mean { total: Integer.from_i128(distance.units), count: 1 }, places)
+fn distance_text(distance: Distance, decimals: Decimals) -> Text {
+  mean_text(Mean { total: Integer.from_i128(distance.units), count: 1 }, decimals)
 }
 
-// Rounds once, with halves going up, and counts in the last place that's printed.
-fn round_mean(mean: Mean, places: Places) -> Int {
-  spec step = mean.count * Int(10).power(30 - places)
+// Rounds once, with halves going up, and counts in the last decimal that's printed.
+fn round_mean(mean: Mean, decimals: Decimals) -> Int {
+  spec step = mean.count * Int(10).power(30 - decimals)
   claim -step < 2 * (result * step - mean.total.value()) <= step
 
-  divisor = Integer.from_int(10).pow(distance_places - places).mul_int(mean.count)
+  divisor = Integer.from_int(10).pow(distance_decimals - decimals).mul_int(mean.count)
   rounded = mean.total.div_rounded(divisor, :half_up) else never
   rounded.to_int() else panic("a mean is no larger than a Distance")
 }
 
-fn mean_text(mean: Mean, places: Places) -> Text {
-  rounded = round_mean(mean, places)
-  if places == 0 { return "{rounded}" }
+fn mean_text(mean: Mean, decimals: Decimals) -> Text {
+  rounded = round_mean(mean, decimals)
+  if decimals == 0 { return "{rounded}" }
 
-  one = Int(10).pow(places)
-  "{rounded / one}.{(rounded % one).zero_pad(places)}"
+  one = Int(10).pow(decimals)
+  "{rounded / one}.{(rounded % one).zero_pad(decimals)}"
 }

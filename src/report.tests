@@ -3,9 +3,9 @@ import ./samples { draws, sample_rules }
 import ./stones_file
 import ./tournament
 
-fn report_of(rows: Str, places: Places = 2) -> Text {
+fn report_of(rows: Str, decimals: Decimals = 2) -> Text {
   entries = stones_file.parse(draws([rows]), sample_rules)
-  render(tournament.standings(entries, sample_rules), places)
+  render(tournament.rank_teams(entries, sample_rules), decimals)
 }
 
 test "a team's stones are listed in the input's order, with those that counted" {
@@ -24,7 +24,7 @@ test "a team's stones are listed in the input's order, with those that counted" 
 test "stones are listed by file and then by line, and the last of the worst is dropped" {
   files = draws(["\n\nA,1,miss,,\nA,2,30,,", "\nA,3,miss,,", "A,4,10,,"])
   entries = stones_file.parse(files, sample_rules)
-  expect render(tournament.standings(entries, sample_rules), 2).lines()[4..] == [
+  expect render(tournament.rank_teams(entries, sample_rules), 2).lines()[4..] == [
     "  1  199.60  counted  miss",
     "  2   44.20  counted  edge 30",
     "  3  199.60  DROPPED  miss",
@@ -102,7 +102,7 @@ test "a mean is rounded once, with halves going up" {
   expect mean_text(mean_of(as_distance(2).units, 3), 10) == "0.6666666667"
 }
 
-test "a length prints as it was entered, given enough places" (length: Length) {
+test "a length prints as it was entered, given enough decimals" (length: Length) {
   expect Number.read(distance_text(as_distance(length), each(6, 10))) == length
 }
 

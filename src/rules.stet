@@ -1,6 +1,6 @@
 // What the official supplies for a tournament, and what follows from it for a stone or a team.
 import ./drop_table { DropTable }
-import ./lengths { Distance, Length, as_distance, last_places }
+import ./lengths { Distance, Length, as_distance, distance_units }
 import ./triangulation { FixedPoints, Readings, covering_sides, is_triangulated, triangulate }
 
 pub data Rules {
@@ -16,9 +16,9 @@ pub type Measurement = to_edge(Length) | triangulated(Readings) | miss
 // What a stone with this measurement has to be charged.
 pub spec fn Rules.charges(self, measurement: Measurement, distance: Distance) -> Bool {
   match measurement {
-    :to_edge(edge) => distance.units == last_places(edge) + last_places(@radius)
+    :to_edge(edge) => distance.units == distance_units(edge) + distance_units(@radius)
     :triangulated(readings) => is_triangulated(distance, @points, @radius, readings)
-    :miss => distance.units == last_places(@miss)
+    :miss => distance.units == distance_units(@miss)
   }
 }
 
@@ -29,7 +29,8 @@ pub spec fn Rules.can_resolve(self, measurement: Measurement) -> Bool {
 
 // A stone that would be charged more than a miss is off the target, so its reading is a slip.
 pub spec fn Rules.is_too_far(self, measurement: Measurement) -> Bool {
-  measurement is :to_edge(edge) and last_places(edge) + last_places(@radius) > last_places(@miss)
+  measurement is :to_edge(edge)
+    and distance_units(edge) + distance_units(@radius) > distance_units(@miss)
 }
 
 pub fn Rules.distance(self, measurement: Measurement) -> Distance {
@@ -37,11 +38,11 @@ pub fn Rules.distance(self, measurement: Measurement) -> Distance {
   claim succeeds == @can_resolve(measurement)
 
   // A stone that covers the pin is never charged more than one that only touches it.
-  claim if succeeds and measurement is :triangulated(_) { result.units <= last_places(@radius) }
+  claim if succeeds and measurement is :triangulated(_) { result.units <= distance_units(@radius) }
 
   // A miss is worse than any stone that covers the pin, even with just its edge.
   claim if succeeds and measurement is :triangulated(_) | :to_edge(0) {
-    result.units < last_places(@miss)
+    result.units < distance_units(@miss)
   }
 
   match measurement {

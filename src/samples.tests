@@ -3,7 +3,7 @@ import ./drop_table { DropRow, DropTable }
 import ./games_file { Results }
 import ./lengths { Distance }
 import ./placing { Gap }
-import ./ranking { Standing }
+import ./ranking { Ranked }
 import ./rules { Rules }
 import ./scorecard { Stone }
 import ./stones_file { StonesFile }
@@ -61,14 +61,14 @@ pub fn draws(rows: [Text]) -> List<StonesFile> {
 }
 
 // `stones` is as in "A 10 20, B 5", with readings from the pin.
-pub fn standings_of(stones: Str) -> List<Standing> {
+pub fn ranking_of(stones: Str) -> List<Ranked> {
   var text = "team,stone,pin,a,b\n"
   for team in stones.split(',') {
     words = team.words().list()
     for at in 1..words.size { text.add("{words[0]},{at},{words[at]},,\n") }
   }
 
-  tournament.standings(stones_file.parse(one_file(text), sample_rules), sample_rules)
+  tournament.rank_teams(stones_file.parse(one_file(text), sample_rules), sample_rules)
 }
 
 // `games` is as in "AB BC", where A beat B and B beat C. A slash starts another pool.

@@ -1,6 +1,6 @@
 // Drops a team's worst stones, and takes the mean of the rest.
 import big { Integer }
-import ./lengths { Distance, last_places }
+import ./lengths { Distance, distance_units }
 import ./rules { Measurement, Rules }
 
 // `file` is a position among the stones files, and `line` is where the stone is in that one.
@@ -9,9 +9,9 @@ pub data Stone { file: Size, line: Size, label: Text, measurement: Measurement, 
 // No stone is worse than a miss, and one that covers the pin, even with just its edge, is better.
 pub spec fn Stone.is_fair_beside_miss(self, rules: Rules) -> Bool {
   if @measurement is :triangulated(_) | :to_edge(0) {
-    @distance.units < last_places(rules.miss)
+    @distance.units < distance_units(rules.miss)
   } else {
-    @distance.units <= last_places(rules.miss)
+    @distance.units <= distance_units(rules.miss)
   }
 }
 
@@ -35,7 +35,7 @@ pub fn drop_worst(stones: [Stone], drops: Size) -> Scorecard? {
   Scorecard { counted: best_first[..cut], dropped: best_first[cut..] }
 }
 
-// The fraction total / count, in a Distance's last place. Any list of them adds up to under 192
+// The fraction total / count, in a Distance's last decimal. Any list of them adds up to under 192
 // bits.
 pub data Mean { total: Integer, count: Size }
   where not total.negative and total.magnitude.limbs.size <= 3 and count > 0
@@ -57,7 +57,7 @@ pub fn Mean.is_below(self, other: Mean) -> Bool {
 }
 
 // A triangulated distance is usually irrational, and was rounded up by less than a Distance's last
-// place. So a mean has to be smaller by a whole one of those, or rounding could break a true tie.
+// decimal. So a mean has to be smaller by a whole one of those, or rounding could break a true tie.
 pub fn Mean.beats(self, other: Mean) -> Bool {
   @total.add_int(@count).mul_int(other.count).compare(other.total.mul_int(@count)) <= 0
 }

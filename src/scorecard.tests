@@ -35,7 +35,7 @@ test "means are compared unrounded, across different numbers of stones" {
   expect third.beats(mean_of_units([20_033_333_333_333_333_333_333_333_333_335]))
 }
 
-test "one last place is enough to win, and less than that is a tie" {
+test "one last decimal is enough to win, and less than that is a tie" {
   twenty = as_distance(20).units
   expect mean_of([20]).beats(mean_of_units([twenty + 1]))
   expect not mean_of([20]).beats(mean_of_units([twenty, twenty + 1]))

@@ -15,9 +15,9 @@ pub data StonesFile { name: Text, text: Text }
 pub data Entry { name: Text, key: Text, stones: List<Stone> }
 
 // The rows that have been read so far from all the files, by the keys of their names.
-type Sheet {
+type Progress {
   entries: Map<Text, Entry> = Map(),
-  lines: Map<(Text, Text), FirstSeen> = Map(),
+  first_seen: Map<(Text, Text), FirstSeen> = Map(),
   problems: List<FileProblem> = [],
 }
 
@@ -50,21 +50,21 @@ pub fn parse(files: [StonesFile], rules: Rules) -> List<Entry> {
 
   tables = tables_in(files)
   joined = join(tables)
-  sheet = read_rows(joined.rows, rules, files)
-  if not sheet.problems.is_empty() or not joined.problems.is_empty() {
-    all = sheet.problems + joined.problems
+  progress = read_rows(joined.rows, rules, files)
+  if not progress.problems.is_empty() or not joined.problems.is_empty() {
+    all = progress.problems + joined.problems
     fail FileProblems { all: all.sorted_by(found => (found.file, found.problem.line else 0)) }
   }
 
-  proof listing_keeps_teams(sheet.entries, joined.rows, rules)
-  prove every entry in sheet.entries.values() {
+  proof listing_keeps_teams(progress.entries, joined.rows, rules)
+  prove every entry in progress.entries.values() {
     entry.stones.all_distinct(stone => key(stone.label))
   } by {
     own_rows_differ(entry.key, joined.rows)
     stones_differ(entry, rows_for(entry.key, joined.rows), rules)
   }
 
-  sheet.entries.values()
+  progress.entries.values()
 }
 
 fn tables_in(files: [StonesFile]) -> List<Table> {
@@ -124,28 +124,29 @@ spec fn is_stone_of(stone: Stone, row: Row, rules: Rules) -> Bool {
     and stone.is_fair_beside_miss(rules)
 }
 
-fn read_rows(rows: [Row], rules: Rules, files: [StonesFile]) -> Sheet {
+fn read_rows(rows: [Row], rules: Rules, files: [StonesFile]) -> Progress {
   claim result.problems.is_empty() == are_sound(rows, rules)
   claim if result.problems.is_empty() { has_teams(result.entries, rows, rules) }
   claim result.entries.values().sum(entry => entry.stones.size) + result.problems.size == rows.size
 
-  var sheet = Sheet {}
+  var progress = Progress {}
   for at, row in rows {
-    invariant sheet.entries.values().sum(entry => entry.stones.size) + sheet.problems.size == at
-    invariant sheet.problems.is_empty() == are_sound(rows[..at], rules)
-    invariant if sheet.problems.is_empty() { has_teams(sheet.entries, rows[..at], rules) }
-    invariant if sheet.problems.is_empty() { has_ids(sheet.lines, rows[..at]) }
+    invariant progress.entries.values().sum(entry => entry.stones.size) + progress.problems.size
+      == at
+    invariant progress.problems.is_empty() == are_sound(rows[..at], rules)
+    invariant if progress.problems.is_empty() { has_teams(progress.entries, rows[..at], rules) }
+    invariant if progress.problems.is_empty() { has_ids(progress.first_seen, rows[..at]) }
 
-    stone = read_stone(row, rules, files, edit sheet.lines) catch mistake {
+    stone = read_stone(row, rules, files, edit progress.first_seen) catch mistake {
       problem = Problem { line: row.line, message: mistake.message }
-      sheet.problems.push(FileProblem { file: row.file, problem })
+      progress.problems.push(FileProblem { file: row.file, problem })
       continue
     }
 
-    add_stone(edit sheet.entries, row, stone)
+    add_stone(edit progress.entries, row, stone)
   }
 
-  sheet
+  progress
 }
 
 spec fn has_teams(entries: Map<Text, Entry>, rows: [Row], rules: Rules) -> Bool {
@@ -172,8 +173,8 @@ proof fn stones_differ(entry: Entry, own: [Row], rules: Rules) {
   claim entry.stones.all_distinct(stone => key(stone.label))
 }
 
-spec fn has_ids(lines: Map<(Text, Text), FirstSeen>, rows: [Row]) -> Bool {
-  (every row in rows { lines.has(stone_id(row)) }) and every id, _ in lines {
+spec fn has_ids(first_seen: Map<(Text, Text), FirstSeen>, rows: [Row]) -> Bool {
+  (every row in rows { first_seen.has(stone_id(row)) }) and every id, _ in first_seen {
     any row in rows { stone_id(row) == id }
   }
 }
@@ -184,15 +185,15 @@ fn add_stone(edit entries: Map<Text, Entry>, row: Row, take stone: Stone) {
     .push(stone)
 }
 
-// `lines` has the line on which each stone was first seen.
+// `first_seen` has the file and the line of each stone so far.
 fn read_stone(
   row: Row,
   rules: Rules,
   files: [StonesFile],
-  edit lines: Map<(Text, Text), FirstSeen>,
+  edit first_seen: Map<(Text, Text), FirstSeen>,
 ) -> Stone {
   claim succeeds
-    == (is_named(row) and not (old lines).has(stone_id(row)) and is_measured(row, rules))
+    == (is_named(row) and not (old first_seen).has(stone_id(row)) and is_measured(row, rules))
   claim if succeeds { is_stone_of(result, row, rules) }
 
   if row.team.key.is_empty() or row.stone.key.is_empty() {
@@ -200,12 +201,12 @@ fn read_stone(
   }
 
   id = (row.team.key, row.stone.key)
-  if lines.get(id) is some(first) {
+  if first_seen.get(id) is some(first) {
     of_file = if first.file == row.file { "" } else { " of {files[first.file].name}" }
     fail about(row, "this stone is already on line {first.line}{of_file}")
   }
 
-  lines[id] = FirstSeen { file: row.file, line: row.line }
+  first_seen[id] = FirstSeen { file: row.file, line: row.line }
   measure(row, rules) catch mistake { fail about(row, mistake.message) }
 }
 
@@ -242,11 +243,11 @@ fn explain(unresolved: Unresolved) -> Text {
   }
 }
 
-// Rounds up, so that a center just beyond the radius doesn't seem to be on it. Six places are
+// Rounds up, so that a center just beyond the radius doesn't seem to be on it. Six decimals are
 // exact for a stone that was measured from the pin.
-fn rough(distance: Distance, places: Int = 4) -> Text {
+fn rough(distance: Distance, decimals: Int = 4) -> Text {
   units = distance.units.div_round(distance_units_per_length_unit, :ceiling) else never
   rounded =
-    Number.units(Int(units)).round(places, :ceiling) else panic("a Distance has room to round up")
+    Number.units(Int(units)).round(decimals, :ceiling) else panic("a Distance has room to round up")
   number_text(rounded)
 }

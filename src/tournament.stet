@@ -1,32 +1,32 @@
 // Applies the drop table to each team, and ranks them.
 import ./problems { Mistake, Problem, Problems }
-import ./ranking { Standing, Team, is_ranking }
+import ./ranking { Ranked, Team, is_ranking }
 import ./rules { Rules }
 import ./scorecard { drop_worst }
 import ./stones_file { Entry }
 
-pub fn standings(entries: [Entry], rules: Rules) -> List<Standing> {
+pub fn rank_teams(entries: [Entry], rules: Rules) -> List<Ranked> {
   claim succeeds == entries.all(entry => can_be_scored(entry, rules))
   claim if succeeds { is_ranking(result) }
 
   // Each team is there once, with its own stones.
   claim if succeeds {
-    is_permutation(result.map(standing => standing.team.name), entries.map(entry => entry.name))
+    is_permutation(result.map(line => line.team.name), entries.map(entry => entry.name))
   }
 
   claim if succeeds and entries.all_distinct(entry => entry.key) {
-    result.all_distinct(standing => standing.team.key)
+    result.all_distinct(line => line.team.key)
   }
 
   claim if succeeds {
-    every standing in result {
-      any entry in entries { is_scored(standing.team, entry, rules) }
+    every line in result {
+      any entry in entries { is_scored(line.team, entry, rules) }
     }
   }
 
   claim if succeeds {
     every entry in entries {
-      any standing in result { is_scored(standing.team, entry, rules) }
+      any line in result { is_scored(line.team, entry, rules) }
     }
   }
 
@@ -50,10 +50,9 @@ pub fn standings(entries: [Entry], rules: Rules) -> List<Standing> {
 
   ranked = ranking.rank(teams)
   prove teams.map(team => team.name) == entries.map(entry => entry.name)
-  proof permutation_map(ranked.map(standing => standing.team), teams, team => team.name)
-  prove ranked.map(standing => standing.team).map(team => team.name)
-    == ranked.map(standing => standing.team.name)
-  proof permutation_distinct(ranked.map(standing => standing.team), teams, team => team.key)
+  proof permutation_map(ranked.map(line => line.team), teams, team => team.name)
+  prove ranked.map(line => line.team).map(team => team.name) == ranked.map(line => line.team.name)
+  proof permutation_distinct(ranked.map(line => line.team), teams, team => team.key)
   ranked
 }
 

@@ -11,14 +11,14 @@ fn misses(name: Str, thrown: Size) -> Entry {
 }
 
 test "each team's drops follow from its own number of stones" {
-  result = standings([misses("A", 2), misses("B", 11), misses("C", 12)], sample_rules)
-  expect result.map(standing => standing.team.card.dropped.size) == [0, 1, 2]
-  expect result.all(standing => standing.rank == 1)
+  result = rank_teams([misses("A", 2), misses("B", 11), misses("C", 12)], sample_rules)
+  expect result.map(line => line.team.card.dropped.size) == [0, 1, 2]
+  expect result.all(line => line.rank == 1)
 }
 
 test "every team that the table can't score is reported" {
   rules = Rules { ..sample_rules, drop_table: table_of([DropRow { fewest: 1, most: 4, drops: 1 }]) }
-  expect standings([misses("A", 1), misses("B", 2), misses("C", 5)], rules) fails Problems {
+  expect rank_teams([misses("A", 1), misses("B", 2), misses("C", 5)], rules) fails Problems {
     all: [
       Problem { line: none, message: "A threw 1, and dropping 1 leaves no stone to count" },
       Problem { line: none, message: "C threw 5, and the drop table has no row for that number" },
@@ -34,6 +34,6 @@ test "teams are ranked by what's left after their drops" {
     at_distances("D", [15, 199.6]),
   ]
 
-  order = standings(entries, sample_rules).map(standing => "{standing.rank} {standing.team.name}")
+  order = rank_teams(entries, sample_rules).map(line => "{line.rank} {line.team.name}")
   expect order == ["1 B", "1 C", "3 A", "4 D"]
 }

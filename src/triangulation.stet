@@ -7,7 +7,7 @@ part proofs/triangulation
 import big { Integer }
 import ./geometry { Circle, Circles, Side, Surd, square }
 import ./lengths {
-  Coordinate, Distance, Length, as_distance, distance_units_per_length_unit, last_places,
+  Coordinate, Distance, Length, as_distance, distance_units_per_length_unit, distance_units,
 }
 
 // The pin is at (0, 0).
@@ -15,7 +15,7 @@ pub data Point { x: Coordinate, y: Coordinate }
 pub data FixedPoints { a: Point, b: Point } where a.x != b.x or a.y != b.y
 
 // No stone that covers the pin has this point under it, though its edge may touch it. The stone's
-// center is at (x / scale, y / scale), so it can be as near as you like to any place at all.
+// center is at (x / scale, y / scale), so it can be as near as you like to any point at all.
 pub spec fn Point.is_never_covered(self, radius: Length) -> Bool {
   every x: Int, y: Int, scale: Int {
     reach = square(scale * radius.units)
@@ -37,14 +37,15 @@ pub fn Point.is_too_near(self, radius: Length) -> Bool {
 // From each fixed point to the stone's nearest edge.
 pub data Readings { a: Length, b: Length }
 
-// The places where the stone's center could be, as distances from the pin. They are rounded up to a
-// Distance's last place, so that each is within the radius exactly when the true distance is.
+// The positions where the stone's center could be, as distances from the pin. They are rounded up
+// to a Distance's last decimal, so that each is within the radius exactly when the true distance
+// is.
 type Positions = nowhere | one(Distance) | two(Distance, Distance)
 
 pub type Unresolved = no_position | none_covers(nearest: Distance) | both_cover(Distance, Distance)
 
 // The stone's center is one reading plus the radius from each fixed point. Claims count lengths in
-// a Distance's last place.
+// a Distance's last decimal.
 pub spec fn circles_for(points: FixedPoints, radius: Length, readings: Readings) -> Circles {
   Circles {
     a: circle_around(points.a, readings.a, radius),
@@ -54,16 +55,16 @@ pub spec fn circles_for(points: FixedPoints, radius: Length, readings: Readings)
 
 spec fn circle_around(point: Point, reading: Length, radius: Length) -> Circle {
   Circle {
-    x: last_places(point.x),
-    y: last_places(point.y),
-    radius: last_places(reading) + last_places(radius),
+    x: distance_units(point.x),
+    y: distance_units(point.y),
+    radius: distance_units(reading) + distance_units(radius),
   }
 }
 
-// The places where the center could be, from which the stone would cover the pin.
+// The positions where the center could be, from which the stone would cover the pin.
 pub spec fn covering_sides(points: FixedPoints, radius: Length, readings: Readings) -> [Side] {
   circles = circles_for(points, radius, readings)
-  circles.sides().filter(side => circles.is_within(side, last_places(radius)))
+  circles.sides().filter(side => circles.is_within(side, distance_units(radius)))
 }
 
 // It's the smallest Distance that the meeting point is within: its true distance, rounded up.
@@ -180,7 +181,7 @@ fn possible_positions(points: FixedPoints, radius: Length, readings: Readings) -
   :two(nearer, farther)
 }
 
-// Counts in a Distance's last place.
+// Counts in a Distance's last decimal.
 fn exact(coordinate: Coordinate) -> Integer {
   Integer.from_i128(i128(coordinate.units) * distance_units_per_length_unit)
 }

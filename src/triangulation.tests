@@ -55,7 +55,7 @@ test "circles that are apart, or one inside the other, give no position" {
   expect triangulate(whole_points, 6, Readings { a: 1, b: 90 }) fails :no_position
 }
 
-test "an irrational distance is rounded up in the thirtieth place" {
+test "an irrational distance is rounded up in the thirtieth decimal" {
   // The center is at (1, 1), and √2 is 1.414213562373095048801688724209698…
   expect triangulate(fixed(1, 61, 61, 1), 14.2, Readings { a: 45.8, b: 45.8 }).units
     == 1_414_213_562_373_095_048_801_688_724_210

@@ -22,15 +22,15 @@ proof fn expand_distance(circles: Circles, side: Side, x: Int, y: Int) {
     == 4 * circles.apart() * (side.turn * circles.skew(x, y))
 
   expand_crossing(circles)
-  place = circles.meeting(side)
+  point = circles.meeting(side)
   multiply_both_sides(
-    square(place.x.roots) + square(place.y.roots),
+    square(point.x.roots) + square(point.y.roots),
     circles.apart(),
     circles.crossing(),
   )
-  prove place.x.whole - circles.scale() * x
+  prove point.x.whole - circles.scale() * x
     == 2 * circles.apart() * (circles.a.x - x) + circles.along() * (circles.b.x - circles.a.x)
-  prove place.y.whole - circles.scale() * y
+  prove point.y.whole - circles.scale() * y
     == 2 * circles.apart() * (circles.a.y - y) + circles.along() * (circles.b.y - circles.a.y)
   expand_whole(
     circles.a.x - x,

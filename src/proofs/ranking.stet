@@ -24,7 +24,7 @@ spec fn needs_no_margin(a: Team, b: Team) -> Bool {
   }
 }
 
-// Two such means that differ at all do so by at least a reading's last place, over both counts.
+// Two such means that differ at all do so by at least a reading's last decimal, over both counts.
 proof fn unrounded_means_are_apart(a: Team, b: Team) {
   claim needs_no_margin(a, b)
 
