@@ -1,6 +1,6 @@
 // How the columns, blank rows and names of any of the official's CSV files are read.
 import unicode
-import ./problems { Problem, Problems }
+import ./problems { Problem, Problems, Source }
 import ./records { Record }
 
 // As it was written, and the key that it's compared by.
@@ -25,7 +25,7 @@ pub spec fn fit_header(records: [Record]) -> Bool {
 }
 
 // A row is never padded or cut to fit, since nothing says which cell is missing or extra.
-pub fn width_problems(records: [Record]) -> List<Problem> {
+pub fn width_problems(records: [Record], file: Source) -> List<Problem> {
   claim result.is_empty() == fit_header(records)
 
   header = records.first() else return []
@@ -34,7 +34,7 @@ pub fn width_problems(records: [Record]) -> List<Problem> {
     if record.cells.size != header.cells.size and not is_blank(record) {
       message = "this row has {record.cells.size.with_noun("cell", "cells")}, "
         + "but the header has {header.cells.size}"
-      problems.push(Problem { line: record.line, message })
+      problems.push(Problem { file, line: record.line, message })
     }
   }
 
@@ -42,7 +42,7 @@ pub fn width_problems(records: [Record]) -> List<Problem> {
 }
 
 // Returns none if the header has no such column.
-pub fn column_named(header: Record, name: Str) -> Size? {
+pub fn column_named(header: Record, name: Str, file: Source) -> Size? {
   claim if succeeds {
     match result {
       some(column) => column < header.cells.size and key(header.cells[column]) == name
@@ -53,7 +53,7 @@ pub fn column_named(header: Record, name: Str) -> Size? {
   names = header.cells.map(cell => key(cell))
   if names.count(other => other == name) > 1 {
     fail Problems {
-      all: [Problem { line: header.line, message: "two columns have the same name" }],
+      all: [Problem { file, line: header.line, message: "two columns have the same name" }],
     }
   }
 

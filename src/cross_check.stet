@@ -1,22 +1,8 @@
 // Checks the stones files and the games file against each other.
 import ./games_file { Results }
-import ./problems { FileProblem, FileProblems, Problem, Problems }
+import ./problems { Problem, Problems }
 import ./rules { Rules }
 import ./stones_file { Entry }
-
-// `without_stones` has lines of the games file, and each of the others is a problem of the first
-// stones file that has the team.
-pub data Mismatch {
-  without_games: FileProblems,
-  without_stones: Problems,
-  miscounted: FileProblems,
-}
-
-pub fn Mismatch.describe(self, stones_names: [Text], games_name: Str) -> List<Text> {
-  @without_games.describe(stones_names)
-    + @without_stones.describe(games_name)
-    + @miscounted.describe(stones_names)
-}
 
 pub fn check(entries: [Entry], results: Results, rules: Rules) {
   claim succeeds
@@ -24,15 +10,10 @@ pub fn check(entries: [Entry], results: Results, rules: Rules) {
       and all_have_stones(entries, results)
       and counts_match(entries, results, rules))
 
-  found = Mismatch {
-    without_games: FileProblems { all: without_games(entries, results) },
-    without_stones: Problems { all: without_stones(entries, results) },
-    miscounted: FileProblems { all: miscounted(entries, results, rules) },
-  }
-
-  if found.without_games.all.size + found.without_stones.all.size + found.miscounted.all.size > 0 {
-    fail found
-  }
+  all = without_games(entries, results)
+    + without_stones(entries, results)
+    + miscounted(entries, results, rules)
+  if not all.is_empty() { fail Problems { all } }
 }
 
 spec fn all_have_games(entries: [Entry], results: Results) -> Bool {
@@ -53,16 +34,15 @@ spec fn counts_match(entries: [Entry], results: Results, rules: Rules) -> Bool {
   }
 }
 
-fn without_games(entries: [Entry], results: Results) -> List<FileProblem> {
+fn without_games(entries: [Entry], results: Results) -> List<Problem> {
   claim result.is_empty() == all_have_games(entries, results)
 
-  var problems = List<FileProblem>()
+  var problems = List<Problem>()
   for entry in entries {
     if not results.teams.has(entry.key) {
       message = "{entry.name} has stones, but isn't in the games file"
       first = entry.stones[0]
-      problem = Problem { line: first.line, message }
-      problems.push(FileProblem { file: first.file, problem })
+      problems.push(Problem { file: :stones(first.file), line: first.line, message })
     }
   }
 
@@ -77,26 +57,25 @@ fn without_stones(entries: [Entry], results: Results) -> List<Problem> {
   for team, tally in results.teams {
     if not with_stones.has(team) {
       message = "{tally.name} has games, but isn't in the stones file"
-      problems.push(Problem { line: tally.line, message })
+      problems.push(Problem { file: :games, line: tally.line, message })
     }
   }
 
   problems
 }
 
-fn miscounted(entries: [Entry], results: Results, rules: Rules) -> List<FileProblem> {
+fn miscounted(entries: [Entry], results: Results, rules: Rules) -> List<Problem> {
   claim result.is_empty() == counts_match(entries, results, rules)
 
   per_game = rules.stones_per_game else return []
-  var problems = List<FileProblem>()
+  var problems = List<Problem>()
   for entry in entries {
     tally = results.teams.get(entry.key) else continue
     due = i128(per_game) * i128(tally.played())
     if entry.stones.size != due {
       message = "{entry.name} has {entry.stones.size.with_noun("stone", "stones")} "
         + "for {tally.played().with_noun("game", "games")}, and should have {due}"
-      problem = Problem { line: none, message }
-      problems.push(FileProblem { file: entry.stones[0].file, problem })
+      problems.push(Problem { file: :stones(entry.stones[0].file), line: none, message })
     }
   }
 

@@ -1,4 +1,5 @@
 import ./games_file
+import ./problems { FileNames }
 import ./samples { draws, sample_rules }
 import ./stones_file
 
@@ -10,7 +11,10 @@ fn problems_among(stones: [Text], names: [Text], games: Str, stones_per_game: Si
   entries = stones_file.parse(draws(stones), sample_rules)
   results = games_file.parse("game,winner,loser\n{games}")
   rules = Rules { ..sample_rules, stones_per_game }
-  check(entries, results, rules) catch e { return e.describe(names, "g") }
+  check(entries, results, rules) catch e {
+    return e.describe(FileNames { rules: "r", stones: names, games: "g" })
+  }
+
   []
 }
 

@@ -65,15 +65,21 @@ fn columns_in(header: Record) -> Columns {
     }
   }
 
-  game = column_named(header, "game") else fail no_header(header.line)
-  winner = column_named(header, "winner") else fail no_header(header.line)
-  loser = column_named(header, "loser") else fail no_header(header.line)
-  Columns { game, winner, loser, pool: column_named(header, "pool") }
+  game = column_named(header, "game", :games) else fail no_header(header.line)
+  winner = column_named(header, "winner", :games) else fail no_header(header.line)
+  loser = column_named(header, "loser", :games) else fail no_header(header.line)
+  Columns { game, winner, loser, pool: column_named(header, "pool", :games) }
 }
 
 fn no_header(line: Size?) -> Problems {
   Problems {
-    all: [Problem { line, message: "the first row has to name the columns game,winner,loser" }],
+    all: [
+      Problem {
+        file: :games,
+        line,
+        message: "the first row has to name the columns game,winner,loser",
+      },
+    ],
   }
 }
 

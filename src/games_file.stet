@@ -1,7 +1,7 @@
 // Reads the games file, a CSV with one row for each game played. README.md describes it.
 import ./cells { Name, fit_header, width_problems }
 import ./game_rows { GameRow, game_rows_of }
-import ./problems { Mistake, Problem, Problems, whole_file }
+import ./problems { Mistake, Problem, Problems, by_file_and_line, whole_file }
 import ./records { read_table }
 
 // One team's results. `name` and `line` are from its first row. `pool` is a key, and `beaten` has
@@ -22,31 +22,30 @@ type FirstPool { line: Size, key: Text, name: Text }
 
 pub fn parse(text: Str) -> Results {
   claim if succeeds {
-    read_table(text).broken is none and game_rows_of(read_table(text).records) succeeds
+    read_table(text, :games).broken is none
+      and game_rows_of(read_table(text, :games).records) succeeds
   }
 
-  claim if read_table(text).broken is none and game_rows_of(read_table(text).records) returns rows {
-    succeeds == (fit_header(read_table(text).records) and rows.size > 0 and are_sound(rows))
+  claim if read_table(text, :games).broken is none
+      and game_rows_of(read_table(text, :games).records) returns rows {
+    succeeds == (fit_header(read_table(text, :games).records) and rows.size > 0 and are_sound(rows))
       and if succeeds { are_tallies_of(result.teams, rows) }
   }
 
   // Each game gives exactly one win and one loss.
-  claim if succeeds and game_rows_of(read_table(text).records) returns rows {
+  claim if succeeds and game_rows_of(read_table(text, :games).records) returns rows {
     result.teams.values().sum(tally => tally.beaten.size) == rows.size
       and result.teams.values().sum(tally => tally.lost) == rows.size
   }
 
-  table = read_table(text)
+  table = read_table(text, :games)
   if table.records.is_empty() and table.broken is some(problem) { fail Problems { all: [problem] } }
 
   rows = game_rows_of(table.records)
-  var problems = width_problems(table.records) + find_problems(rows)
+  var problems = width_problems(table.records, :games) + find_problems(rows)
   if table.broken is some(problem) { problems.push(problem) }
-  if not problems.is_empty() {
-    fail Problems { all: problems.sorted_by(problem => problem.line else 0) }
-  }
-
-  if rows.is_empty() { fail whole_file("there are no games") }
+  if not problems.is_empty() { fail by_file_and_line(problems) }
+  if rows.is_empty() { fail whole_file(:games, "there are no games") }
   add_up(rows)
 }
 
@@ -113,7 +112,7 @@ fn find_problems(rows: [GameRow]) -> List<Problem> {
     invariant if problems.is_empty() { seen.holds(rows[..at]) }
 
     check(row, seen) catch mistake {
-      problems.push(Problem { line: row.line, message: mistake.message })
+      problems.push(Problem { file: :games, line: row.line, message: mistake.message })
     }
 
     // Even a row with a mistake is remembered, so that one run shows what clashes with it too.

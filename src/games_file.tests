@@ -1,3 +1,5 @@
+import ./problems { FileNames }
+
 const header = "game,winner,loser\n"
 const with_pools = "game,winner,loser,pool\n"
 
@@ -6,7 +8,8 @@ fn summary(text: Str) -> List<Text> {
 }
 
 fn problems_in(text: Str) -> List<Text> {
-  _ = parse(text) catch problems { return problems.describe("f") }
+  names = FileNames { rules: "r", stones: [], games: "f" }
+  _ = parse(text) catch problems { return problems.describe(names) }
   []
 }
 

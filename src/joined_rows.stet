@@ -1,12 +1,12 @@
 // Puts the rows of several stones files one after another, each read by its own file's header.
 import ./cells { fit_header, width_problems }
-import ./problems { FileProblem, Problem, Problems }
+import ./problems { Problem, Problems }
 import ./records { Table }
 import ./rows { Row, rows_of }
 
 // `problems` are those that kept a file from being read in full, or from having a stone. The rows
 // that could be read are still there, so that they can be checked too.
-pub data Joined { rows: List<Row>, problems: List<FileProblem> }
+pub data Joined { rows: List<Row>, problems: List<Problem> }
 
 pub fn join(tables: [Table]) -> Joined {
   claim result.problems.is_empty()
@@ -22,7 +22,7 @@ pub fn join(tables: [Table]) -> Joined {
     }
   }
 
-  var rows = List<Row>(), problems = List<FileProblem>()
+  var rows = List<Row>(), problems = List<Problem>()
   for file, table in tables {
     invariant problems.is_empty() == every done in 0..file { is_complete(tables[done], done) }
     invariant every row in rows { row.file < file }
@@ -34,17 +34,16 @@ pub fn join(tables: [Table]) -> Joined {
     }
 
     own = rows_in(table, file) catch e {
-      problems.append(e.all.map(problem => FileProblem { file, problem }))
+      problems.append(e.all)
       continue
     }
 
-    misfits = width_problems(table.records)
-    problems.append(misfits.map(problem => FileProblem { file, problem }))
+    misfits = width_problems(table.records, :stones(file))
+    problems.append(misfits)
     if table.broken is some(problem) {
-      problems.push(FileProblem { file, problem })
+      problems.push(problem)
     } else if own.is_empty() and misfits.is_empty() {
-      problem = Problem { line: none, message: "there are no stones" }
-      problems.push(FileProblem { file, problem })
+      problems.push(Problem { file: :stones(file), line: none, message: "there are no stones" })
     }
 
     rows.append(own)

@@ -8,7 +8,7 @@ import ./cross_check
 import ./games_file { Results }
 import ./overall
 import ./placing
-import ./problems { Problems }
+import ./problems { FileNames, Problems }
 import ./report { Decimals }
 import ./rules { Rules }
 import ./rules_file
@@ -18,25 +18,24 @@ import ./tournament
 // Ranks curling teams by their mean distance from the pin, less each team's worst stones.
 data Options {
   rules: cli.File,  // the radius, fixed points, charge for a miss and drop table
-  stones: FileNames,  // one or more CSVs with the columns team,stone,pin,a,b, in order
+  stones: OneOrMoreFiles,  // one or more CSVs with the columns team,stone,pin,a,b, in order
   games: cli.File?,  // a CSV with the columns game,winner,loser and perhaps pool, for standings
   decimals: Decimals = 2,  // decimal places to print, which never affect the ranking
 }
 
-type FileNames = List<cli.File> where it.size > 0
+type OneOrMoreFiles = List<cli.File> where it.size > 0
 
 Options is cli.Cli {
   rules as "RULES", stones as "STONES", games as "--games FILE", decimals as "--places N"
 }
 
-// The input was read, but can't be ranked.
-data Refusal { messages: List<Text> }
-
-fn refusal(file: cli.File, problems: Problems) -> Refusal {
-  Refusal { messages: problems.describe(file.text()) }
+fn Options.file_names(self) -> FileNames {
+  FileNames {
+    rules: @rules.text(),
+    stones: @stones.map(file => copy file.text()),
+    games: @games?.text(),
+  }
 }
-
-fn names_of(files: [cli.File]) -> List<Text> { files.map(file => copy file.text()) }
 
 fn report_text(options: Options) -> Text {
   // Each reader is given the whole of its own file.
@@ -119,44 +118,26 @@ fn report_text(options: Options) -> Text {
   rules_text = io.read_text(options.rules.path())
   stones =
     options.stones.map(file => StonesFile { name: file.text(), text: io.read_text(file.path()) })
-  games = if options.games is some(file) { some((file, io.read_text(file.path()))) } else { none }
+  games = if options.games is some(file) { some(io.read_text(file.path())) } else { none }
 
-  rules = rules_file.parse(rules_text) catch e { fail refusal(options.rules, e) }
-  entries = stones_file.parse(stones, rules) catch e {
-    fail Refusal { messages: e.describe(names_of(options.stones)) }
-  }
-
-  results = if games is some((file, text)) {
-    some(checked_results(text, entries, rules, games: file, stones: options.stones))
-  } else {
-    none
-  }
-
-  ranked = tournament.rank_teams(entries, rules) catch e { fail refusal(options.rules, e) }
+  rules = rules_file.parse(rules_text)
+  entries = stones_file.parse(stones, rules)
+  results = if games is some(text) { some(checked_results(text, entries, rules)) } else { none }
+  ranked = tournament.rank_teams(entries, rules)
   pools = if results is some(all) { placing.place_in_pools(ranked, all) } else { [] }
   report.render(ranked, options.decimals, pools, overall.seed(pools))
 }
 
-fn checked_results(
-  text: Str,
-  entries: [Entry],
-  rules: Rules,
-  games: cli.File,
-  stones: [cli.File],
-) -> Results {
-  results = games_file.parse(text) catch e { fail refusal(games, e) }
-  cross_check.check(entries, results, rules) catch e {
-    fail Refusal { messages: e.describe(names_of(stones), games.text()) }
-  }
-
+fn checked_results(text: Str, entries: [Entry], rules: Rules) -> Results {
+  results = games_file.parse(text)
+  cross_check.check(entries, results, rules)
   results
 }
 
-fn report_refusal(refused: Refusal) -> u8 {
-  for message in refused.messages { io.print_error(printf.replace_control_chars(message)) }
-  io.print_error(
-    "draw-shot: no ranking, because of {refused.messages.size.with_noun("problem", "problems")}"
-  )
+fn refuse(messages: [Text]) -> u8 {
+  for message in messages { io.print_error(printf.replace_control_chars(message)) }
+  count = messages.size.with_noun("problem", "problems")
+  io.print_error("draw-shot: no ranking, because of {count}")
   1
 }
 
@@ -173,7 +154,7 @@ pub fn main() -> u8 {
   options = cli.read<Options>("draw-shot", reject_repeats: true) catch e { return cli.report(e) }
   text = report_text(options) catch e {
     return match e {
-      Refusal(refused) => report_refusal(refused)
+      Problems(found) => refuse(found.describe(options.file_names()))
       io.Error(reason) => io.report(2, "draw-shot: {reason}")
     }
   }

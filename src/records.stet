@@ -1,6 +1,6 @@
 // Splits a CSV into its rows, each with as many cells as it was written with.
 import csv
-import ./problems { Problem }
+import ./problems { Problem, Source }
 
 // `line` is where the row starts.
 pub data Record { line: Size, cells: List<Text> }
@@ -20,7 +20,7 @@ spec fn have_cells(records: [Record], rows: [List<List<u8>>]) -> Bool {
   }
 }
 
-pub fn read_table(text: Str) -> Table {
+pub fn read_table(text: Str, file: Source) -> Table {
   claim if result.broken is none { are_records_of(result.records, text) }
 
   // No record runs on into the next line, where it could swallow a stone.
@@ -39,15 +39,18 @@ pub fn read_table(text: Str) -> Table {
       // A good note's quote can close a stray one from lines above, and so be blamed for it. The
       // reader still has the row's first line, and the cells that it got through.
       if has_line_break(reader.row) {
-        return Table { records, broken: Problem { line: reader.line, message: line_break_message } }
+        return Table { records, broken: line_break(file, reader.line) }
       }
 
-      return Table { records, broken: Problem { line: e.line, message: "{e.kind.message()}" } }
+      return Table {
+        records,
+        broken: Problem { file, line: e.line, message: "{e.kind.message()}" },
+      }
     }
 
     if not has_row { return Table { records, broken: none } }
     if has_line_break(reader.row) {
-      return Table { records, broken: Problem { line: reader.line, message: line_break_message } }
+      return Table { records, broken: line_break(file, reader.line) }
     }
 
     records.push(Record { line: reader.line, cells: reader.row })
@@ -56,8 +59,10 @@ pub fn read_table(text: Str) -> Table {
 
 const line_breaks = ascii_set("\r\n")
 
-const line_break_message =
-  "a cell has a line break, so look for a stray quote, or put the note on one line"
+fn line_break(file: Source, line: Size) -> Problem {
+  message = "a cell has a line break, so look for a stray quote, or put the note on one line"
+  Problem { file, line, message }
+}
 
 // Two stray quotes, such as ditto marks, join their rows into one that's still valid CSV. Nothing
 // tells that from a note of two lines, so neither is allowed.

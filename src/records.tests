@@ -14,7 +14,7 @@ test "stray quotes never join two lines that could each be a stone" {
   for first in lines {
     for second in lines {
       text = "{header}\n{first}{line_end}{second}\n"
-      expect (text, read_table(text).broken?.line else 0) == (text, 2)
+      expect (text, read_table(text, :games).broken?.line else 0) == (text, 2)
     }
   }
 }
@@ -29,7 +29,7 @@ test "in any text that's accepted, each line that isn't empty is exactly one rec
   header = each("", "h,h\n")
   for body in texts_of_size(each(0..=7)) {
     text = header + body
-    table = read_table(text)
+    table = read_table(text, :games)
     if table.broken is not none { continue }
 
     var by_line = List<Record>()
@@ -47,12 +47,11 @@ test "a line break is refused in any column of any row, on the line where the ro
   cell = "\"late{each("\n", "\r\n", "\r")}redone\""
   row = line_with_quote(7, each(0..7)).replace("\"", cell)
   (above, line) = each(("", 1), ("h,h,h,h,h,h,h\n\n", 3), ("h,h\nx,x\n", 3))
-  expect read_table("{above}{row}\n").broken == Problem { line, message: line_break_message }
+  expect read_table("{above}{row}\n", :games).broken == line_break(:games, line)
 }
 
 test "a stray quote is reported on its own line, though a later note's quote closes it" {
-  expect read_table("h,h\nx,\"\nx,x\nx,\"late\"\n").broken
-    == Problem { line: 2, message: line_break_message }
+  expect read_table("h,h\nx,\"\nx,x\nx,\"late\"\n", :games).broken == line_break(:games, 2)
 }
 
 test "other invalid CSV keeps its own message" {
@@ -62,5 +61,5 @@ test "other invalid CSV keeps its own message" {
     ("x,x\rx,x", "a CR isn't followed by an LF"),
   )
 
-  expect read_table("h,h\n{row}\n").broken == Problem { line: 2, message }
+  expect read_table("h,h\n{row}\n", :games).broken == Problem { file: :games, line: 2, message }
 }

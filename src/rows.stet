@@ -18,7 +18,7 @@ type Columns { team: Size, stone: Size, pin: Size, a: Size, b: Size }
 pub fn rows_of(records: [Record], file: Size) -> List<Row> {
   claim if succeeds {
     records.size > 0
-      and columns_in(records[0]) returns columns
+      and columns_in(records[0], file) returns columns
       and if fit_header(records) { are_rows_of(result, records[1..], columns) }
   }
 
@@ -28,8 +28,8 @@ pub fn rows_of(records: [Record], file: Size) -> List<Row> {
 
   claim if fails problems { problems.all.size > 0 }
 
-  header = records.first() else fail no_header()
-  columns = columns_in(header)
+  header = records.first() else fail no_header(file)
+  columns = columns_in(header, file)
   body = records[1..]
   var rows = List<Row>()
   for record in body {
@@ -55,7 +55,7 @@ spec fn is_row_of(row: Row, record: Record, columns: Columns) -> Bool {
     and is_cell(row.b, record, columns.b)
 }
 
-fn columns_in(header: Record) -> Columns {
+fn columns_in(header: Record, file: Size) -> Columns {
   claim if succeeds {
     every (column, name) in [
       (result.team, "team"),
@@ -69,24 +69,24 @@ fn columns_in(header: Record) -> Columns {
   }
 
   Columns {
-    team: find_column(header, "team"),
-    stone: find_column(header, "stone"),
-    pin: find_column(header, "pin"),
-    a: find_column(header, "a"),
-    b: find_column(header, "b"),
+    team: find_column(header, "team", file),
+    stone: find_column(header, "stone", file),
+    pin: find_column(header, "pin", file),
+    a: find_column(header, "a", file),
+    b: find_column(header, "b", file),
   }
 }
 
-fn find_column(header: Record, name: Str) -> Size {
+fn find_column(header: Record, name: Str, file: Size) -> Size {
   claim if succeeds {
     result < header.cells.size and key(header.cells[result]) == name
   }
 
-  column_named(header, name) else fail no_header()
+  column_named(header, name, :stones(file)) else fail no_header(file)
 }
 
-fn no_header() -> Problems {
-  whole_file("the first row has to name the columns team,stone,pin,a,b")
+fn no_header(file: Size) -> Problems {
+  whole_file(:stones(file), "the first row has to name the columns team,stone,pin,a,b")
 }
 
 fn Columns.row(self, record: Record, file: Size) -> Row {

@@ -31,7 +31,7 @@ pub fn parse(text: Str) -> Rules {
 
     (setting, _comment) = line.cut('#')
     draft.add(setting.lower_ascii().words().list()) catch mistake {
-      problems.push(Problem { line: index + 1, message: mistake.message })
+      problems.push(Problem { file: :rules, line: index + 1, message: mistake.message })
     }
   }
 
@@ -101,16 +101,20 @@ fn read_count(text: Str) -> Size {
 }
 
 fn Draft.finish(self) -> Rules {
-  radius = @radius else fail whole_file("there's no 'radius' line")
-  miss = @miss else fail whole_file("there's no 'miss' line")
-  a = @a else fail whole_file("there's no 'point a' line")
-  b = @b else fail whole_file("there's no 'point b' line")
-  if a == b { fail whole_file("points a and b are in the same place") }
-  if @drop_table.rows.is_empty() { fail whole_file("there's no 'drop' line") }
+  radius = @radius else fail whole_file(:rules, "there's no 'radius' line")
+  miss = @miss else fail whole_file(:rules, "there's no 'miss' line")
+  a = @a else fail whole_file(:rules, "there's no 'point a' line")
+  b = @b else fail whole_file(:rules, "there's no 'point b' line")
+  if a == b {
+    fail whole_file(:rules, "points a and b are in the same place")
+  }
+
+  if @drop_table.rows.is_empty() { fail whole_file(:rules, "there's no 'drop' line") }
   if miss <= radius {
     fail whole_file(
+      :rules,
       "the charge for a miss, {number_text(miss)}, "
-        + "has to be more than the radius, {number_text(radius)}"
+        + "has to be more than the radius, {number_text(radius)}",
     )
   }
 
@@ -130,5 +134,5 @@ fn near_point(name: Str, point: Point, radius: Length) -> List<Problem> {
   if not point.is_too_near(radius) { return [] }
   least = number_text(radius * 2)
   message = "point {name} has to be at least two radii, {least}, from the pin"
-  [Problem { line: none, message }]
+  [Problem { file: :rules, line: none, message }]
 }

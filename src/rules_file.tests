@@ -1,7 +1,9 @@
+import ./problems { FileNames }
 import ./samples { sample_rules, sample_rules_text }
 
 fn problems_in(text: Str) -> List<Text> {
-  _ = parse(text) catch problems { return problems.describe("f") }
+  names = FileNames { rules: "f", stones: [], games: none }
+  _ = parse(text) catch problems { return problems.describe(names) }
   []
 }
 

@@ -2,7 +2,7 @@
 import ./cells { key }
 import ./joined_rows { join }
 import ./lengths { Distance, Number, as_distance, distance_units_per_length_unit, number_text }
-import ./problems { FileProblem, FileProblems, Mistake, Problem }
+import ./problems { Mistake, Problem, by_file_and_line }
 import ./records { Table, read_table }
 import ./rows { Row }
 import ./rules { Measurement, Rules }
@@ -18,7 +18,7 @@ pub data Entry { name: Text, key: Text, stones: List<Stone> }
 type Progress {
   entries: Map<Text, Entry> = Map(),
   first_seen: Map<(Text, Text), FirstSeen> = Map(),
-  problems: List<FileProblem> = [],
+  problems: List<Problem> = [],
 }
 
 type FirstSeen { file: Size, line: Size }
@@ -52,8 +52,7 @@ pub fn parse(files: [StonesFile], rules: Rules) -> List<Entry> {
   joined = join(tables)
   progress = read_rows(joined.rows, rules, files)
   if not progress.problems.is_empty() or not joined.problems.is_empty() {
-    all = progress.problems + joined.problems
-    fail FileProblems { all: all.sorted_by(found => (found.file, found.problem.line else 0)) }
+    fail by_file_and_line(progress.problems + joined.problems)
   }
 
   proof listing_keeps_teams(progress.entries, joined.rows, rules)
@@ -69,9 +68,9 @@ pub fn parse(files: [StonesFile], rules: Rules) -> List<Entry> {
 
 fn tables_in(files: [StonesFile]) -> List<Table> {
   claim result.size == files.size
-  claim every i in 0..files.size { result[i] == read_table(files[i].text) }
+  claim every i in 0..files.size { result[i] == read_table(files[i].text, :stones(i)) }
 
-  files.map(file => read_table(file.text))
+  List.filled_by(files.size, at => read_table(files[at].text, :stones(at)))
 }
 
 // Every row has its names and a measurement that can be resolved and isn't too far away, and no
@@ -138,8 +137,8 @@ fn read_rows(rows: [Row], rules: Rules, files: [StonesFile]) -> Progress {
     invariant if progress.problems.is_empty() { has_ids(progress.first_seen, rows[..at]) }
 
     stone = read_stone(row, rules, files, edit progress.first_seen) catch mistake {
-      problem = Problem { line: row.line, message: mistake.message }
-      progress.problems.push(FileProblem { file: row.file, problem })
+      problem = Problem { file: :stones(row.file), line: row.line, message: mistake.message }
+      progress.problems.push(problem)
       continue
     }
 

@@ -1,4 +1,5 @@
 import ./lengths { Length, as_distance }
+import ./problems { FileNames, Problems }
 import ./samples { draws, one_file, sample_rules }
 import ./triangulation { FixedPoints, Point }
 
@@ -17,7 +18,8 @@ fn problems_in(text: Str, rules: Rules = sample_rules) -> List<Text> {
 }
 
 fn problems_of(files: [StonesFile], rules: Rules = sample_rules) -> List<Text> {
-  _ = parse(files, rules) catch problems { return problems.describe(files.map(file => file.name)) }
+  names = FileNames { rules: "r", stones: files.map(file => file.name), games: none }
+  _ = parse(files, rules) catch problems { return problems.describe(names) }
   []
 }
 
@@ -94,8 +96,8 @@ test "a reading is charged in full up to a miss, and reported beyond it" (
   if edge <= limit {
     expect parse(one_file(text), rules)[0].stones[1].distance == as_distance(edge + rules.radius)
   } else {
-    expect parse(one_file(text), rules) fails FileProblems {
-      all: [FileProblem { file: 0, problem: Problem { line: 3, .. } }],
+    expect parse(one_file(text), rules) fails Problems {
+      all: [Problem { file: :stones(0), line: 3, .. }],
     }
   }
 }

@@ -39,7 +39,7 @@ pub fn rank_teams(entries: [Entry], rules: Rules) -> List<Ranked> {
     }
 
     team = score(entry, rules) catch mistake {
-      problems.push(Problem { line: none, message: mistake.message })
+      problems.push(Problem { file: :rules, line: none, message: mistake.message })
       continue
     }
 

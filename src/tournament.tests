@@ -20,8 +20,16 @@ test "every team that the table can't score is reported" {
   rules = Rules { ..sample_rules, drop_table: table_of([DropRow { fewest: 1, most: 4, drops: 1 }]) }
   expect rank_teams([misses("A", 1), misses("B", 2), misses("C", 5)], rules) fails Problems {
     all: [
-      Problem { line: none, message: "A threw 1, and dropping 1 leaves no stone to count" },
-      Problem { line: none, message: "C threw 5, and the drop table has no row for that number" },
+      Problem {
+        file: :rules,
+        line: none,
+        message: "A threw 1, and dropping 1 leaves no stone to count",
+      },
+      Problem {
+        file: :rules,
+        line: none,
+        message: "C threw 5, and the drop table has no row for that number",
+      },
     ],
   }
 }
