@@ -1,5 +1,6 @@
 // Finds the games file's columns by name, and reads what each row says.
-import ./cells { Name, column_named, fit_header, is_blank, is_cell, key, name_in }
+import ./cells { column_named, fit_header, is_blank, is_cell }
+import ./names { Name, key, name_in }
 import ./problems { Problem, Problems }
 import ./records { Record }
 

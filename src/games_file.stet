@@ -1,6 +1,7 @@
 // Reads the games file, a CSV with one row for each game played. README.md describes it.
-import ./cells { Name, fit_header, width_problems }
+import ./cells { fit_header, width_problems }
 import ./game_rows { GameRow, game_rows_of }
+import ./names { Name }
 import ./problems { Mistake, Problem, Problems, by_file_and_line, whole_file }
 import ./records { read_table }
 

@@ -1,7 +1,8 @@
 // Finds a stones file's columns by name, and reads what each row says.
 import unicode
-import ./cells { Name, column_named, fit_header, is_blank, is_cell, key, name_in }
+import ./cells { column_named, fit_header, is_blank, is_cell }
 import ./lengths { Length, Number, read_length }
+import ./names { Name, key, name_in }
 import ./problems { Mistake, Problems, whole_file }
 import ./records { Record }
 import ./rules { Measurement }

@@ -1,7 +1,7 @@
 // Reads the stones files, each a CSV with one row for each stone thrown. README.md describes them.
-import ./cells { key }
 import ./joined_rows { join }
 import ./lengths { Distance, Number, as_distance, distance_units_per_length_unit, number_text }
+import ./names { key }
 import ./problems { Mistake, Problem, by_file_and_line }
 import ./records { Table, read_table }
 import ./rows { Row }
