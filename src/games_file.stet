@@ -1,9 +1,8 @@
 // Reads the games file, a CSV with one row for each game played. README.md describes it.
-import ./cells { fit_header, width_problems }
-import ./game_rows { GameRow, game_rows_of }
+import ./csv_file
+import ./game_rows { GameRow, game_rows_of, games_format }
 import ./names { Name }
-import ./problems { Mistake, Problem, Problems, by_file_and_line, whole_file }
-import ./records { read_table }
+import ./problems { Mistake, Problem, by_file_and_line }
 
 // One team's results. `name` and `line` are from its first row. `pool` is a key, and `beaten` has
 // the loser's key for each game that it won.
@@ -22,31 +21,20 @@ type Seen { games: Map<(Text, Text), Size> = Map(), pools: Map<Text, FirstPool> 
 type FirstPool { line: Size, key: Text, name: Text }
 
 pub fn parse(text: Str) -> Results {
-  claim if succeeds {
-    read_table(text, :games).broken is none
-      and game_rows_of(read_table(text, :games).records) succeeds
-  }
-
-  claim if read_table(text, :games).broken is none
-      and game_rows_of(read_table(text, :games).records) returns rows {
-    succeeds == (fit_header(read_table(text, :games).records) and rows.size > 0 and are_sound(rows))
-      and if succeeds { are_tallies_of(result.teams, rows) }
-  }
+  spec given = csv_file.read(text, games_format, :games)
+  claim succeeds == (given.problems.is_empty() and are_sound(game_rows_of(given)))
+  claim if succeeds { are_tallies_of(result.teams, game_rows_of(given)) }
 
   // Each game gives exactly one win and one loss.
-  claim if succeeds and game_rows_of(read_table(text, :games).records) returns rows {
-    result.teams.values().sum(tally => tally.beaten.size) == rows.size
-      and result.teams.values().sum(tally => tally.lost) == rows.size
+  claim if succeeds {
+    result.teams.values().sum(tally => tally.beaten.size) == given.records.size
+      and result.teams.values().sum(tally => tally.lost) == given.records.size
   }
 
-  table = read_table(text, :games)
-  if table.records.is_empty() and table.broken is some(problem) { fail Problems { all: [problem] } }
-
-  rows = game_rows_of(table.records)
-  var problems = width_problems(table.records, :games) + find_problems(rows)
-  if table.broken is some(problem) { problems.push(problem) }
+  contents = csv_file.read(text, games_format, :games)
+  rows = game_rows_of(contents)
+  problems = find_problems(rows) + contents.problems
   if not problems.is_empty() { fail by_file_and_line(problems) }
-  if rows.is_empty() { fail whole_file(:games, "there are no games") }
   add_up(rows)
 }
 

@@ -1,12 +1,11 @@
 // Reads the stones files, each a CSV with one row for each stone thrown. README.md describes them.
-import ./joined_rows { join }
+import ./csv_file { Contents }
 import ./lengths { Distance, Number, as_distance, distance_units_per_length_unit, number_text }
 import ./names { key }
 import ./problems { Mistake, Problem, by_file_and_line }
-import ./records { Table, read_table }
-import ./rows { Row }
 import ./rules { Measurement, Rules }
 import ./scorecard { Stone }
+import ./stone_rows { Row, joined_rows, stones_format }
 import ./triangulation { Unresolved }
 
 pub data StonesFile { name: Text, text: Text }
@@ -25,16 +24,16 @@ type FirstSeen { file: Size, line: Size }
 
 // Returns the teams in the order in which they first appear.
 pub fn parse(files: [StonesFile], rules: Rules) -> List<Entry> {
-  claim if join(tables_in(files)) returns joined {
-    succeeds == (joined.problems.is_empty() and are_sound(joined.rows, rules))
-      and if succeeds { are_entries_of(result, joined.rows, rules) }
-  }
+  spec given = contents_of(files)
+  claim succeeds
+    == (given.all(file => file.problems.is_empty()) and are_sound(joined_rows(given), rules))
+  claim if succeeds { are_entries_of(result, joined_rows(given), rules) }
 
   claim if succeeds { result.all_distinct(entry => entry.key) }
 
   // No stone is lost or counted twice.
   claim if succeeds {
-    result.sum(entry => entry.stones.size) == join(tables_in(files)).rows.size
+    result.sum(entry => entry.stones.size) == joined_rows(given).size
   }
 
   // Nor can a stone count twice by being in two files, or in a file that's given twice.
@@ -48,29 +47,31 @@ pub fn parse(files: [StonesFile], rules: Rules) -> List<Entry> {
     }
   }
 
-  tables = tables_in(files)
-  joined = join(tables)
-  progress = read_rows(joined.rows, rules, files)
-  if not progress.problems.is_empty() or not joined.problems.is_empty() {
-    fail by_file_and_line(progress.problems + joined.problems)
+  contents = contents_of(files)
+  rows = joined_rows(contents)
+  progress = read_rows(rows, rules, files)
+  layout_problems = contents.flat_map(file => file.problems)
+  if not progress.problems.is_empty() or not layout_problems.is_empty() {
+    fail by_file_and_line(progress.problems + layout_problems)
   }
 
-  proof listing_keeps_teams(progress.entries, joined.rows, rules)
+  proof listing_keeps_teams(progress.entries, rows, rules)
   prove every entry in progress.entries.values() {
     entry.stones.all_distinct(stone => key(stone.label))
   } by {
-    own_rows_differ(entry.key, joined.rows)
-    stones_differ(entry, rows_for(entry.key, joined.rows), rules)
+    own_rows_differ(entry.key, rows)
+    stones_differ(entry, rows_for(entry.key, rows), rules)
   }
 
   progress.entries.values()
 }
 
-fn tables_in(files: [StonesFile]) -> List<Table> {
-  claim result.size == files.size
-  claim every i in 0..files.size { result[i] == read_table(files[i].text, :stones(i)) }
+fn contents_of(files: [StonesFile]) -> List<Contents> {
+  claim result.size == files.size and every i in 0..files.size {
+    result[i] == csv_file.read(files[i].text, stones_format, :stones(i))
+  }
 
-  List.filled_by(files.size, at => read_table(files[at].text, :stones(at)))
+  List.filled_by(files.size, at => csv_file.read(files[at].text, stones_format, :stones(at)))
 }
 
 // Every row has its names and a measurement that can be resolved and isn't too far away, and no
