@@ -1,8 +1,8 @@
 // Checks the stones files and the games file against each other.
+import ./grouping { Entry }
 import ./games_file { Results }
 import ./problems { Problem, Problems }
 import ./rules { Rules }
-import ./stones_file { Entry }
 
 pub fn check(entries: [Entry], results: Results, rules: Rules) {
   claim succeeds

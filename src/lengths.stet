@@ -34,6 +34,15 @@ expect as_distance(0.000001).units == 1_000_000_000_000_000_000_000_000
 
 pub fn number_text(number: Number) -> Text { number.text().without_trailing_zeros() }
 
+// Rounds up, so that a center just beyond the radius doesn't seem to be on it. Six decimals are
+// exact for a stone that was measured from the pin.
+pub fn rough_text(distance: Distance, decimals: Int = 4) -> Text {
+  units = distance.units.div_round(distance_units_per_length_unit, :ceiling) else never
+  rounded =
+    Number.units(Int(units)).round(decimals, :ceiling) else panic("a Distance has room to round up")
+  number_text(rounded)
+}
+
 pub fn read_coordinate(text: Str) -> Coordinate {
   number = Number.read(text) else fail not_a_number(text, "-1000000")
   Coordinate.of(number) else fail not_a_number(text, "-1000000")

@@ -5,6 +5,7 @@ import cli
 import io
 import printf
 import ./cross_check
+import ./grouping { Entry }
 import ./games_file { Results }
 import ./overall
 import ./placing
@@ -12,7 +13,7 @@ import ./problems { FileNames, Problems }
 import ./report { Decimals }
 import ./rules { Rules }
 import ./rules_file
-import ./stones_file { Entry, StonesFile }
+import ./stones_file { StonesFile }
 import ./tournament
 
 // Ranks curling teams by their mean distance from the pin, less each team's worst stones.

@@ -1,4 +1,4 @@
-import ./lengths { Length, as_distance }
+import ./lengths { Length, as_distance, rough_text }
 import ./problems { FileNames, Problems }
 import ./samples { draws, one_file, sample_rules }
 import ./triangulation { FixedPoints, Point }
@@ -10,7 +10,7 @@ fn summary(text: Str) -> List<Text> { summary_of(one_file(text)) }
 
 fn summary_of(files: [StonesFile]) -> List<Text> {
   parse(files, sample_rules)
-    .map(entry => "{entry.name}: {entry.stones.map(stone => rough(stone.distance)).join(" ")}")
+    .map(entry => "{entry.name}: {entry.stones.map(stone => rough_text(stone.distance)).join(" ")}")
 }
 
 fn problems_in(text: Str, rules: Rules = sample_rules) -> List<Text> {

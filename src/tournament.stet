@@ -1,9 +1,9 @@
 // Applies the drop table to each team, and ranks them.
+import ./grouping { Entry }
 import ./problems { Mistake, Problem, Problems }
 import ./ranking { Ranked, Team, is_ranking }
 import ./rules { Rules }
 import ./scorecard { drop_worst }
-import ./stones_file { Entry }
 
 pub fn rank_teams(entries: [Entry], rules: Rules) -> List<Ranked> {
   claim succeeds == entries.all(entry => can_be_scored(entry, rules))
