@@ -41,13 +41,5 @@ spec fn is_row_of(row: GameRow, record: Record, contents: Contents) -> Bool {
     }
 }
 
-// Without the column, all the teams are in one pool, whose key and name are empty.
-pub fn GameRow.pool_key(self) -> Str {
-  if @pool is some(pool) { pool.key } else { "" }
-}
-
-pub fn GameRow.pool_name(self) -> Str {
-  if @pool is some(pool) { pool.written } else { "" }
-}
-
-pub fn GameRow.has_blank_pool(self) -> Bool { @pool is some(pool) and pool.key.is_empty() }
+pub fn GameRow.pool_key(self) -> Text? { @pool?.key }
+pub fn GameRow.pool_name(self) -> Text? { @pool?.written }

@@ -6,13 +6,14 @@ import ./problems { Mistake, Problem, by_file_and_line }
 
 // One team's results. `name` and `line` are from its first row. `pool` is a key, and `beaten` has
 // the loser's key for each game that it won.
-pub data Tally { name: Text, line: Size, pool: Text, beaten: List<Text>, lost: Size }
+pub data Tally { name: Text, line: Size, pool: Text?, beaten: List<Text>, lost: Size }
 
 pub fn Tally.won(self) -> Size { @beaten.size }
 pub fn Tally.played(self) -> Int { @won() + @lost }
 
 // Both are by their keys, in order of first appearance. `pools` has each name as first written.
-pub type Results { pub readonly teams: Map<Text, Tally>, pub readonly pools: Map<Text, Text> }
+// Without a pool column, all the teams are in one pool, whose key and name are none.
+pub type Results { pub readonly teams: Map<Text, Tally>, pub readonly pools: Map<Text?, Text?> }
   claim every _, tally in @teams { @pools.has(tally.pool) }
   claim every team, tally in @teams { not tally.beaten.has(team) }
 
@@ -61,8 +62,11 @@ spec fn plays_in(team: Str, row: GameRow) -> Bool {
 }
 
 spec fn clashes(team: Str, row: GameRow, earlier: GameRow) -> Bool {
-  plays_in(team, earlier)
-    and (earlier.game.key == row.game.key or earlier.pool_key() != row.pool_key())
+  plays_in(team, earlier) and (earlier.game.key == row.game.key or name_two_pools(earlier, row))
+}
+
+spec fn name_two_pools(a: GameRow, b: GameRow) -> Bool {
+  a.pool is some(first) and b.pool is some(second) and first.key != second.key
 }
 
 // There's a tally for just the teams that played, with their own wins and losses.
@@ -79,16 +83,18 @@ spec fn Seen.holds(self, rows: [GameRow]) -> Bool {
   (every row in rows {
     @games.has((row.winner.key, row.game.key))
       and @games.has((row.loser.key, row.game.key))
-      and @pools.get(row.winner.key) is some(a)
-      and a.key == row.pool_key()
-      and @pools.get(row.loser.key) is some(b)
-      and b.key == row.pool_key()
+      and if row.pool is some(pool) {
+        @pools.get(row.winner.key) is some(a)
+          and a.key == pool.key
+          and @pools.get(row.loser.key) is some(b)
+          and b.key == pool.key
+      }
   })
     and (every id, _ in @games {
       any row in rows { plays_in(id.0, row) and row.game.key == id.1 }
     })
     and every team, _ in @pools {
-      any row in rows { plays_in(team, row) }
+      any row in rows { plays_in(team, row) and row.pool is not none }
     }
 }
 
@@ -117,7 +123,10 @@ fn check(row: GameRow, seen: Seen) {
     fail Mistake { message: "a row needs a name for the game, a winner and a loser" }
   }
 
-  if row.has_blank_pool() { fail Mistake { message: "a row needs a pool" } }
+  if row.pool is some(pool) and pool.key.is_empty() {
+    fail Mistake { message: "a row needs a pool" }
+  }
+
   if row.winner.key == row.loser.key {
     fail Mistake { message: "{row.winner.written} can't play itself" }
   }
@@ -133,18 +142,18 @@ fn Seen.check(self, team: Name, row: GameRow) {
     }
   }
 
-  if @pools.get(team.key) is some(first) and first.key != row.pool_key() {
+  if row.pool is some(pool) and @pools.get(team.key) is some(first) and first.key != pool.key {
     fail Mistake {
       message: "{team.written} is in pool {first.name} on line {first.line}, "
-        + "so it can't be in pool {row.pool_name()}",
+        + "so it can't be in pool {pool.written}",
     }
   }
 }
 
 fn Seen.add(edit self, team: Name, row: GameRow) {
   _ = @games.get_or_insert((team.key, row.game.key), row.line)
-  if not row.has_blank_pool() and not @pools.has(team.key) {
-    @pools[team.key] = FirstPool { line: row.line, key: row.pool_key(), name: row.pool_name() }
+  if row.pool is some(pool) and not pool.key.is_empty() and not @pools.has(team.key) {
+    @pools[team.key] = FirstPool { line: row.line, key: pool.key, name: pool.written }
   }
 }
 
@@ -154,7 +163,7 @@ fn add_up(rows: [GameRow]) -> Results {
   claim result.teams.values().sum(tally => tally.beaten.size) == rows.size
   claim result.teams.values().sum(tally => tally.lost) == rows.size
 
-  var teams = Map<Text, Tally>(), pools = Map<Text, Text>()
+  var teams = Map<Text, Tally>(), pools = Map<Text?, Text?>()
   for at, row in rows {
     invariant are_tallies_of(teams, rows[..at])
     invariant every team, tally in teams { pools.has(tally.pool) and not tally.beaten.has(team) }

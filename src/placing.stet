@@ -17,14 +17,14 @@ pub data Contender {
   position: Size,      // in the ranking's list, where no two are the same
   better_stones: Int,  // how many teams beat it on best stone
   tally: Tally,
-  pool_name: Text,
+  pool_name: Text?,
 }
 
 // `by_games` is its place after head-to-head, before the stones are looked at.
 pub data Placed { team: Contender, by_games: Int, place: Int }
 
-// The best team comes first. `name` is empty if the games file has no pools.
-pub data PoolTable { name: Text, lines: List<Placed> }
+// The best team comes first. `name` is none if the games file has no pools.
+pub data PoolTable { name: Text?, lines: List<Placed> }
 
 // The best team comes first, and a team's place is one more than the number ahead of it.
 spec fn is_table_of(lines: [Placed], teams: [Contender]) -> Bool {
@@ -107,7 +107,7 @@ pub fn place_in_pools(ranked: [Ranked], results: Results) -> List<PoolTable> {
   pools
 }
 
-spec fn is_pool_of(pool: PoolTable, key: Text, name: Text, teams: [Contender]) -> Bool {
+spec fn is_pool_of(pool: PoolTable, key: Text?, name: Text?, teams: [Contender]) -> Bool {
   pool.name == name and is_table_of(pool.lines, teams.filter(team => team.tally.pool == key))
 }
 
@@ -119,7 +119,7 @@ fn contenders(ranked: [Ranked], results: Results) -> List<Contender> {
       and result[at].rank == ranked[at].rank
       and result[at].position == at
       and results.teams.get(result[at].key) == result[at].tally
-      and results.pools.get(result[at].tally.pool) == result[at].pool_name
+      and results.pools.get(result[at].tally.pool) == some(result[at].pool_name)
   }
 
   claim every a in 0..ranked.size {

@@ -51,7 +51,7 @@ fn pool_table(pool: PoolTable, decimals: Decimals) -> Text {
     ])
   }
 
-  heading(if pool.name.is_empty() { "Standings" } else { "Pool {pool.name}" })
+  heading(if pool.name is some(name) { "Pool {name}" } else { "Standings" })
     + unicode.format_table(rows, [:right, :left, :right, :right, :right])
 }
 
@@ -62,7 +62,7 @@ fn overall_table(seeds: [Seed], decimals: Decimals) -> Text {
     rows.push([
       "{seed.place}",
       team.name,
-      team.pool_name,
+      team.pool_name else panic("only a pool column can make two pools"),
       "{seed.line.place}",
       mean_text(team.mean, decimals),
       if seeds.get(at - 1) is some(above) {

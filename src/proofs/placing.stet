@@ -53,7 +53,7 @@ proof fn same_wins(
   }
 }
 
-proof fn filter_keeps_distinct(teams: [Contender], pool: Text) {
+proof fn filter_keeps_distinct(teams: [Contender], pool: Text?) {
   require teams.all_distinct(team => team.key)
   claim teams.filter(team => team.tally.pool == pool).all_distinct(team => team.key)
 
