@@ -4,17 +4,10 @@
 import cli
 import io
 import printf
-import ./cross_check
-import ./grouping { Entry }
-import ./games_file { Results }
-import ./overall
-import ./placing
+import ./outcome { Files, decide }
 import ./problems { FileNames, Problems }
 import ./report { Decimals }
-import ./rules { Rules }
-import ./rules_file
 import ./stones_file { StonesFile }
-import ./tournament
 
 // Ranks curling teams by their mean distance from the pin, less each team's worst stones.
 data Options {
@@ -38,101 +31,46 @@ fn Options.file_names(self) -> FileNames {
   }
 }
 
+fn read_files(options: Options) -> Files {
+  claim if succeeds { are_read_from(result, options) }
+
+  Files {
+    rules: io.read_text(options.rules.path()),
+    stones: options.stones.map(file => StonesFile {
+      name: file.text(),
+      text: io.read_text(file.path()),
+    }),
+    games: if options.games is some(file) { io.read_text(file.path()) } else { none },
+  }
+}
+
+// Each file that was named has been read in full, and its text is in its own place.
+spec fn are_read_from(files: Files, options: Options) -> Bool {
+  was_read(options.rules, files.rules)
+    and files.stones.size == options.stones.size
+    and (every i in 0..files.stones.size { was_read(options.stones[i], files.stones[i].text) })
+    and match options.games {
+      some(file) => files.games is some(text) and was_read(file, text)
+      none => files.games is none
+    }
+}
+
+spec fn was_read(file: cli.File, text: Str) -> Bool {
+  any io.read_text(path, _) returned whole {
+    path.display() == file.path().display() and whole == text
+  }
+}
+
 fn report_text(options: Options) -> Text {
-  // Each reader is given the whole of its own file.
-  claim before rules_file.parse(given) {
-    any io.read_text(path, _) returned text {
-      path.display() == options.rules.path().display() and text == given
-    }
-  }
-
-  claim before stones_file.parse(given, _) {
-    given.size == options.stones.size and every i in 0..given.size {
-      any io.read_text(path, _) returned text {
-        path.display() == options.stones[i].path().display() and text == given[i].text
-      }
-    }
-  }
-
-  claim before games_file.parse(given) {
-    options.games is some(file) and any io.read_text(path, _) returned text {
-      path.display() == file.path().display() and text == given
-    }
-  }
-
-  // Each stage is given what the one before it returned, and the report is what comes back.
-  claim before stones_file.parse(_, given) {
-    last rules_file.parse returned rules and identical(rules, given)
-  }
-
-  claim before tournament.rank_teams(entries, given) {
-    last rules_file.parse returned rules
-      and identical(rules, given)
-      and last stones_file.parse returned teams
-      and identical(teams, entries)
-  }
-
-  claim before report.render(ranked, decimals, _, _) {
-    last tournament.rank_teams returned all
-      and identical(all, ranked)
-      and decimals == options.decimals
-  }
-
-  claim before cross_check.check(entries, results, given) {
-    last rules_file.parse returned rules
-      and identical(rules, given)
-      and last stones_file.parse returned teams
-      and identical(teams, entries)
-      and last games_file.parse returned games
-      and identical(games, results)
-  }
-
-  claim before placing.place_in_pools(ranked, results) {
-    cross_check.check returned _
-      and last tournament.rank_teams returned all
-      and identical(all, ranked)
-      and last games_file.parse returned games
-      and identical(games, results)
-  }
-
-  claim before report.render(_, _, pools, seeds) {
-    (if options.games is none {
-      pools.is_empty()
-    } else {
-      last placing.place_in_pools returned placed and identical(placed, pools)
-    })
-      and last overall.seed(pools) returned seeded
-      and identical(seeded, seeds)
-  }
-
-  // Every stone in the report, whether it counted or not, is fairly charged beside a miss.
-  claim before report.render(ranked, _, _, _) {
-    last rules_file.parse returned rules and every line in ranked {
-      every stone in line.team.card.counted + line.team.card.dropped {
-        stone.is_fair_beside_miss(rules)
-      }
-    }
+  // Each step is given what the one before it returned, and the report is what comes back.
+  claim before decide(given) { are_read_from(given, options) }
+  claim before report.render(given, decimals) {
+    last decide returned decided and identical(decided, given) and decimals == options.decimals
   }
 
   claim if succeeds { last report.render returned text and text == result }
 
-  rules_text = io.read_text(options.rules.path())
-  stones =
-    options.stones.map(file => StonesFile { name: file.text(), text: io.read_text(file.path()) })
-  games = if options.games is some(file) { some(io.read_text(file.path())) } else { none }
-
-  rules = rules_file.parse(rules_text)
-  entries = stones_file.parse(stones, rules)
-  results = if games is some(text) { some(checked_results(text, entries, rules)) } else { none }
-  ranked = tournament.rank_teams(entries, rules)
-  pools = if results is some(all) { placing.place_in_pools(ranked, all) } else { [] }
-  report.render(ranked, options.decimals, pools, overall.seed(pools))
-}
-
-fn checked_results(text: Str, entries: [Entry], rules: Rules) -> Results {
-  results = games_file.parse(text)
-  cross_check.check(entries, results, rules)
-  results
+  report.render(decide(read_files(options)), options.decimals)
 }
 
 fn refuse(messages: [Text]) -> u8 {

@@ -5,26 +5,17 @@ import ./placing { Gap, Placed, PoolTable, has_better_stones, refine_by_stones, 
 // `line` is from the table of the team's own pool.
 pub data Seed { line: Placed, place: Int }
 
-// The best team comes first, and those that share a place are in the ranking's order. It's empty
+// The best team comes first, and those that share a place are in the ranking's order. Returns none
 // unless there are two or more pools.
-pub fn seed(pools: [PoolTable]) -> List<Seed> {
-  claim if pools.size < 2 {
-    result.is_empty()
-  } else {
-    is_permutation(result.map(seeded => seeded.line), pools.flat_map(pool => pool.lines))
+pub fn seed(pools: [PoolTable]) -> List<Seed>? {
+  claim (result is none) == (pools.size < 2)
+  claim if result is some(seeds) {
+    is_permutation(seeds.map(seeded => seeded.line), pools.flat_map(pool => pool.lines))
   }
 
-  claim every i in 1..result.size { result[i - 1].place <= result[i].place }
-  claim are_numbered(result.map(seeded => seeded.place))
-  claim every a in result {
-    every b in result {
-      (a.place < b.place)
-        == (a.line.place < b.line.place
-          or (a.line.place == b.line.place and has_better_stones(a.line.team, b.line.team)))
-    }
-  }
+  claim if result is some(seeds) { are_in_order(seeds) }
 
-  if pools.size < 2 { return [] }
+  if pools.size < 2 { return none }
 
   lines = pools.flat_map(pool => pool.lines).sorted_by(line => line.team.position)
   places = refine_by_stones(lines.map(line => line.place), lines.map(line => line.team))
@@ -34,6 +25,19 @@ pub fn seed(pools: [PoolTable]) -> List<Seed> {
   best_first = seeds.sorted_by(seeded => seeded.place)
   proof sorting_keeps_numbering(best_first.map(seeded => seeded.place), places)
   best_first
+}
+
+// A team's place is one more than the number ahead of it, by their pools and then their stones.
+spec fn are_in_order(seeds: [Seed]) -> Bool {
+  (every i in 1..seeds.size { seeds[i - 1].place <= seeds[i].place })
+    and are_numbered(seeds.map(seeded => seeded.place))
+    and every a in seeds {
+      every b in seeds {
+        (a.place < b.place)
+          == (a.line.place < b.line.place
+            or (a.line.place == b.line.place and has_better_stones(a.line.team, b.line.team)))
+      }
+    }
 }
 
 pub fn Seed.gap_from(self, above: Seed) -> Gap {

@@ -1,12 +1,12 @@
 import ./placing { place_in_pools }
 import ./samples { results_of, ranking_of, summary }
 
-fn overall_order(stones: Str, games: Str) -> Text {
-  seeds = seed(place_in_pools(ranking_of(stones), results_of(games)))
+fn overall_order(stones: Str, games: Str) -> Text? {
+  seeds = try seed(place_in_pools(ranking_of(stones), results_of(games)))
   summary(seeds, seeded => "{seeded.place} {seeded.line.team.name}", Seed.gap_from)
 }
 
-test "one pool has no overall order" { expect overall_order("A 1, B 2", "AB") == "" }
+test "one pool has no overall order" { expect overall_order("A 1, B 2", "AB") is none }
 
 test "the place in a pool comes first, and then the mean, whatever the wins" {
   expect overall_order("A 40, B 1, C 30, D 2", "AB AB AB / CD")

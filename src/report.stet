@@ -1,8 +1,9 @@
-// Writes any tables of places, the ranking, and then each team's stones. This is the only module
+// Writes any standings, the ranking, and then each team's stones. This is the only module
 // that rounds a result.
 import big { Integer }
 import unicode
 import ./lengths { Distance, distance_decimals, number_text }
+import ./outcome { Outcome }
 import ./overall { Seed }
 import ./placing { Contender, Gap, PoolTable }
 import ./ranking { Ranked }
@@ -11,18 +12,15 @@ import ./scorecard { Mean, Scorecard, Stone }
 
 pub type Decimals = Int where 0 <= it <= 10
 
-pub fn render(
-  ranked: [Ranked],
-  decimals: Decimals,
-  pools: [PoolTable] = [],
-  seeds: [Seed] = [],
-) -> Text {
+pub fn render(outcome: Outcome, decimals: Decimals) -> Text {
   var text = ""
-  for pool in pools { text.add("{pool_table(pool, decimals)}\n") }
-  if not seeds.is_empty() { text.add("{overall_table(seeds, decimals)}\n") }
+  if outcome.standings is some(standings) {
+    for pool in standings.pools { text.add("{pool_table(pool, decimals)}\n") }
+    if standings.seeds is some(seeds) { text.add("{overall_table(seeds, decimals)}\n") }
+  }
 
-  text.add(ranking_table(ranked, decimals))
-  for line in ranked {
+  text.add(ranking_table(outcome.ranked, decimals))
+  for line in outcome.ranked {
     text.add("\n{heading(line.team.name)}")
     text.add(stones_table(line.team.card, decimals))
   }

@@ -1,11 +1,11 @@
 import ./lengths { Length, Number, as_distance }
-import ./samples { draws, sample_rules }
-import ./stones_file
-import ./tournament
+import ./outcome { Files, decide }
+import ./samples { draws, sample_rules_text }
 
-fn report_of(rows: Str, decimals: Decimals = 2) -> Text {
-  entries = stones_file.parse(draws([rows]), sample_rules)
-  render(tournament.rank_teams(entries, sample_rules), decimals)
+fn report_of(rows: Str, decimals: Decimals = 2) -> Text { report_of_draws([rows], decimals) }
+
+fn report_of_draws(rows: [Text], decimals: Decimals = 2) -> Text {
+  render(decide(Files { rules: sample_rules_text, stones: draws(rows), games: none }), decimals)
 }
 
 test "a team's stones are listed in the input's order, with those that counted" {
@@ -22,9 +22,8 @@ test "a team's stones are listed in the input's order, with those that counted" 
 }
 
 test "stones are listed by file and then by line, and the last of the worst is dropped" {
-  files = draws(["\n\nA,1,miss,,\nA,2,30,,", "\nA,3,miss,,", "A,4,10,,"])
-  entries = stones_file.parse(files, sample_rules)
-  expect render(tournament.rank_teams(entries, sample_rules), 2).lines()[4..] == [
+  rows: List<Text> = ["\n\nA,1,miss,,\nA,2,30,,", "\nA,3,miss,,", "A,4,10,,"]
+  expect report_of_draws(rows).lines()[4..] == [
     "  1  199.60  counted  miss",
     "  2   44.20  counted  edge 30",
     "  3  199.60  DROPPED  miss",
