@@ -41,5 +41,5 @@ spec fn is_row_of(row: GameRow, record: Record, contents: Contents) -> Bool {
     }
 }
 
-pub fn GameRow.pool_key(self) -> Text? { @pool?.key }
-pub fn GameRow.pool_name(self) -> Text? { @pool?.written }
+pub fn GameRow.pool_key(self) -> Str? { @pool?.key }
+pub fn GameRow.pool_name(self) -> Str? { @pool?.written }
