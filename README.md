@@ -1,12 +1,17 @@
 # draw-shot
 
-Ranks curling teams by their stones' mean distance from the pin. It triangulates stones that cover the
-pin, drops each team's worst results, and shows which stones counted. Given the games' results, it
-also prints the standings.
+draw-shot ranks the teams of a curling tournament by their draw shots. Before each game, players slide
+stones toward the pin, which is the center of the target, and an official measures how far from it each one
+stops. Those are the draw shots. A team's mean distance, with its worst results dropped, breaks ties in the
+standings.
 
-    draw-shot RULES STONES... [--games FILE] [--places N]
+The official gives this command the tournament's rules and the measurements. It prints a ranking, with the
+stones that counted, so that the teams can check it. Given the results of the games, it also prints the
+standings.
 
-To try it:
+## Ranking a tournament
+
+From this folder, build the program and run it on the example:
 
     stet build
     tmp/main example/rules.txt example/stones.csv
@@ -27,16 +32,22 @@ That prints:
       G1 Giulia  199.60  DROPPED  miss
       G2 Marta    19.00  counted  edge 4.8
 
-`--places N` prints N decimals in place of 2. Tied teams share a rank, as in 1, 2, 2, 4, and are marked
-`tied`. If a mean prints like that of a better rank on the line above, its remark is
-`behind X before rounding`, or for a tied team `tied, behind X before rounding`.
+The smaller mean ranks ahead. Means are compared unrounded, so two teams that look level in print may not
+be. If a mean prints like that of a better rank on the line above, its remark is `behind X before rounding`,
+or for a tied team `tied, behind X before rounding`. Teams that are truly tied share a rank, as in 1, 2, 2, 4,
+and are marked `tied`.
 
-If a measurement can't be resolved, or a file has a mistake, it lists the problems, prints no ranking
-and exits with 1. It exits with 2 for a wrong option, an unreadable file or no stones file, 3 if output
-was lost, and 141 if a pipe was closed early. Giving `--games` or `--places` more than once is a wrong
-option, so all the games have to be in one file.
+For your own tournament, copy those two files and edit them as the next sections describe. The whole
+command has this form, where `draw-shot` stands for the built program, tmp/main:
+
+    draw-shot RULES STONES... [--games FILE] [--places N]
+
+`--places N` prints N decimals, from 0 to 10, in place of 2. If a measurement can't be resolved, or a file has
+a mistake, the command lists the problems and prints no ranking.
 
 ## The rules file
+
+The rules file has one setting on each line, and `#` starts a comment.
 
     # All lengths are in centimeters.
     radius 14.2       # of a stone
@@ -46,7 +57,7 @@ option, so all the games have to be in one file.
     drop 1 of 2-11    # how many worst results to drop, by the number thrown
     drop 2 of 12+
 
-Each of those is required. A `drop` line is for one number (`8`), a range (`2-11`) or an open range
+Each of those settings is required. A `drop` line is for one number (`8`), a range (`2-11`) or an open range
 (`12+`), and no two may overlap. Use any one unit throughout, with numbers of up to 1,000,000 and six
 decimals. The charge for a miss has to be more than the radius. Each fixed point has to be at least two
 radii from the pin, even if no stone is triangulated. A nearer one could lie under a stone that covers the
@@ -57,7 +68,8 @@ team then has to have exactly N stones for every game that it played. Otherwise 
 
 ## The stones files
 
-Each is a UTF-8 CSV with a row for each stone. The columns may be in any order, and others are ignored.
+A stones file is a UTF-8 CSV with a row for each stone. The columns may be in any order, and others are
+ignored.
 
     team,stone,pin,a,b
     Sweden,G1 Anna,20.1,,
@@ -72,31 +84,17 @@ Each is a UTF-8 CSV with a row for each stone. The columns may be in any order, 
 - For a stone that covers the pin, leave `pin` empty. `a` and `b` are the readings from the fixed points
   to its nearest edge.
 
-A line below the header whose cells are all blank is skipped, however many it has. Any other row with too
-few or too many cells is a problem, and is never padded. The rows below it are still checked, but broken
-quoting or a line break in a cell ends the search of that file.
-
-No cell may hold a line break, even in the header or a column that's ignored, since that's how two stray
-quotes swallow a stone. So a real note of two lines is refused too. A quoted cell on one line may have
-commas and doubled quotes, and lines may end in LF or CRLF.
+A stone is charged the distance from the pin to its center, so the radius is added to each reading. For a
+stone that covers the pin, the two readings usually allow two positions, and the one that covers the pin is
+used. If neither or both do, the measurement is reported as a problem, and nothing is guessed.
 
 A stone whose distance, with the radius added, is more than the charge for a miss is a problem, even if
 it would have been dropped. It's never capped, so correct the reading or enter `miss`. A wrong charge
 that is above the radius and every stone can't be noticed.
 
-### Names
-
-The name of a team, a stone, a game or a pool is the same whatever its:
-- case, or kinds of space
-- apostrophes, of the three ', ‘ and ’
-- full-width forms, U+FF01 to U+FF5E, so `ＳＣ` is `SC`
-- invisible characters, which include U+FFFC, U+2800 and the control characters that aren't a kind of space
-
-Accents and other punctuation count. A team is printed as it was first written in the stones files.
-
 ### A file for each draw
 
-Give as many stones files as there are, after the rules file:
+A draw is one round of games, and each may have a stones file of its own. Give them all after the rules file:
 
     tmp/main example/rules.txt example/stones.csv example/draw3.csv
 
@@ -118,11 +116,11 @@ already has is one of them, so a sheet that's given twice isn't counted twice.
     G2,Sweden,Italy
 
 `game` is any name that neither team's other games have, and teams may meet more than once. A `pool`
-column is optional. The stones files' rules on columns, blank rows, line breaks and equal names apply.
+column is optional. As in a stones file, the columns may be in any order, and others are ignored.
 
     tmp/main example/rules.txt example/stones.csv --games example/games.csv
 
-That prints this table, and then the report above:
+That prints this table, and then the ranking as before:
 
     Standings
     Place  Team    Won  Lost   Mean
@@ -164,6 +162,42 @@ Each of these can give a wrong table, with no warning:
 - **A decimal comma that spills into an ignored column.** Under `team,stone,a,b,pin,note`, the row
   `A,1,,,20,9` is a reading of 20 with the note 9.
 
+## Names
+
+The name of a team, a stone, a game or a pool is the same whatever its:
+- case, or kinds of space
+- apostrophes, of the three ', ‘ and ’
+- full-width forms, U+FF01 to U+FF5E, so `ＳＣ` is `SC`
+- invisible characters, which include U+FFFC, U+2800 and the control characters that aren't a kind of space
+
+Accents and other punctuation count, and a name that differs in any other way is a different name. So a
+misspelt team is a second team, and only a run with `--games` can notice it. A team is printed as it was
+first written in the stones files.
+
+## Blank rows and quotes
+
+These rules hold for the stones files and the games file alike.
+
+A line below the header whose cells are all blank is skipped, however many it has. Any other row with too
+few or too many cells is a problem, and is never padded. The rows below it are still checked, but broken
+quoting or a line break in a cell ends the search of that file.
+
+No cell may hold a line break, even in the header or a column that's ignored, since that's how two stray
+quotes swallow a stone. So a real note of two lines is refused too. A quoted cell on one line may have
+commas and doubled quotes, and lines may end in LF or CRLF.
+
+## Exit codes
+
+| Code | Meaning |
+|-|-|
+| 0 | The whole report was printed. |
+| 1 | A file has a mistake, or a measurement can't be resolved. The problems are listed. |
+| 2 | An option is wrong, a file can't be read, or no stones file was given. |
+| 3 | Some of the output was lost. |
+| 141 | A pipe was closed early. |
+
+Giving `--games` or `--places` more than once is a wrong option, so all the games have to be in one file.
+
 ## Precision
 
 Means are compared as fractions, never as printed. Between teams with no triangulated stone that counts,
@@ -178,7 +212,7 @@ far as both have them, if their means differ, but by less than 1e-30.
 
 ## What's proved and what's tested
 
-Proved, for any run that doesn't crash:
+The compiler proves the following for every input, on any run that doesn't crash:
 - **Distances.** A reading from the pin is charged with the radius added, and a miss at the official's
   distance.
 - **Triangulation.** A stone is accepted exactly when just one of its possible positions covers the pin.
@@ -191,7 +225,9 @@ Proved, for any run that doesn't crash:
   - each file has a stone, and each row that isn't blank has as many cells as its header
   - each stone has a team, a name, and one measurement that can be resolved and is no farther than a miss
   - no team has two stones of one name, in one file or in two
-- **Lines.** No cell of an accepted stones or games file holds a line break.
+- **Layout.** No cell of an accepted stones or games file holds a line break. A header is valid exactly when
+  it names each required column once, and any optional one at most once. Which columns those are is only
+  tested.
 - **Misses.** In a report, no stone is charged more than a miss, whether it counted or not, and one that
   covers the pin is charged less.
 - **Drops.** A row of the drop table is turned down as an overlap exactly when it overlaps another. A team
@@ -220,13 +256,13 @@ Proved, for any run that doesn't crash:
 - **Rounding.** A mean or a distance, as charged, is rounded to the nearest for printing, with halves
   going up.
 
-Checked on every call: the library's square root, which isn't proved. A wrong one would stop the program.
+The library's square root isn't proved, so it's checked on every call. A wrong one would stop the program.
 
-Only tested:
+The following are only tested:
 - reading the command line, and refusing an option that's given twice
 - that each line of the rules file sets what it says, and that a bad line is refused
 - that rules with nothing wrong are accepted, such as those with a point exactly two radii from the pin
-- that a well-formed CSV and header are accepted, and that each line is one row
+- that a well-formed CSV is accepted, and that each line is one row
 - which spellings count as the same name, and so that retyping a name loses or repeats no stone or game
 - which pool a game's row names
 - head-to-head among three or more teams, and that it leaves teams level when it should, such as two who
@@ -240,6 +276,9 @@ Only tested:
 - the wording and order of problems, that the search goes on past each, the file and line that each names,
   and the exit codes other than 0
 - that no input crashes the program
+
+`stet prove --thorough` checks the proofs, and `stet test --thorough --scripts` runs the tests. Each module's
+tests are beside it in src/, and those of the whole command are in src/end_to_end/, by subject.
 
 test/reference.py compares the built program's whole report with a separate 60-digit model, on random
 tournaments under random rules, in one stones file or several, on teams that are only 1e-12 apart, and on
